@@ -1,0 +1,20 @@
+# Notes
+
+## Open questions about the spec
+- **Is a "round" any order of the bells?** It's taken to be one, which ringers would call a row. The
+  first may be any order, since no change leads up to it.
+- **Does "an even rhythm" leave out the customary beat of silence before each handstroke round?**
+  It's taken to: every blow is due one gap after the one before, from the first to the last.
+- **How miniature is the tower?** The spec gives no sizes, and integer physics needs some. A ring
+  has 2 to 16 bells, each of 10 g to 20 tonnes, which covers a desk model and any real tower.
+- **How few are "a few past strokes"?** Four: two handstrokes and two backstrokes.
+
+## Rules that must always hold
+1. A rope only pulls. It never pushes a bell up, and a slack one does nothing.
+2. A bell sounds only when its clapper strikes.
+3. Every round has every bell exactly once.
+4. No bell is asked to move more than one place from one round to the next.
+5. A ringer goes by its last four strokes and no others.
+6. At the tower's own pace, heavy and light bells ring in the order asked for, and evenly once the
+   ringers have learned them.
+7. The striking errors are those of the blows that are heard in the audio.
