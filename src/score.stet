@@ -1,0 +1,86 @@
+// What the tower is asked to ring: the bells' weights, and the order wanted for each round.
+
+must not panic
+
+pub const min_bells = 2
+pub const max_bells = 16  // Ringers' notation has a symbol for each of these.
+
+// The physics is steady over this range, which is 10 g to 20 tonnes.
+pub type Grams = Int where 10 <= it <= 20_000_000
+pub type Weights = List<Grams> where min_bells <= it.size <= max_bells
+
+// Bells are numbered from 1, and so are the places in a Jump.
+pub type BadRound = unknown(Int) | repeated(Int) | missing(Int) | jump(Jump)
+pub data Jump { bell: Int, from: Int, to: Int }
+
+BadRound is Shown {
+  fn text(self) -> Text {
+    match self {
+      :unknown(bell) => "there's no bell {bell} in this tower"
+      :repeated(bell) => "bell {bell} is in the round more than once"
+      :missing(bell) => "bell {bell} is missing from the round"
+      :jump(Jump { bell, from, to }) =>
+        "bell {bell} can't move from place {from} to place {to} in one change"
+    }
+  }
+}
+
+// Each round lists the bells' numbers in the order that they should strike.
+pub type Score { pub readonly weights: Weights, pub readonly rounds: List<List<Int>> }
+  claim every round in @rounds { has_each_bell_once(round, @weights.size) }
+  claim every i in 1..@rounds.size { is_change(@rounds[i - 1], @rounds[i]) }
+
+spec fn has_each_bell_once(round: [Int], bell_count: Int) -> Bool {
+  (every bell in round { 1 <= bell <= bell_count })
+    and (every bell in 1..=bell_count { round.count(each => each == bell) == 1 })
+}
+
+// Whether no bell moves more than one place.
+spec fn is_change(before: [Int], after: [Int]) -> Bool {
+  every from, bell in before {
+    every to, other in after {
+      if other == bell { from - 1 <= to <= from + 1 }
+    }
+  }
+}
+
+pub fn Score.new(take weights: Weights) -> Score { Score { weights, rounds: [] } }
+
+pub fn Score.add_round(edit self, round: [Int]) fails BadRound {
+  // Every round that keeps the rules is accepted, and no other.
+  claim succeeds
+    == (has_each_bell_once(round, @weights.size)
+      and (if (old @rounds).last() is some(last) { is_change(last, round) }))
+  claim @rounds == if succeeds { old @rounds + [copy round] } else { old @rounds }
+  claim @weights == old @weights
+
+  check_bells(round, @weights.size)
+  if @rounds.last() is some(last) { check_change(last, round) }
+  @rounds.push(copy round)
+}
+
+fn check_bells(round: [Int], bell_count: Size) fails BadRound {
+  claim succeeds == has_each_bell_once(round, bell_count)
+
+  for bell in round {
+    if not (1 <= bell <= bell_count) { fail :unknown(bell) }
+  }
+
+  for bell in 1..bell_count + 1 {
+    times = round.count(each => each == bell)
+    if times == 0 { fail :missing(bell) }
+    if times > 1 { fail :repeated(bell) }
+  }
+}
+
+fn check_change(before: [Int], after: [Int]) fails BadRound {
+  claim succeeds == is_change(before, after)
+
+  for from, bell in before {
+    for to, other in after {
+      if other == bell and (to - from).abs() > 1 {
+        fail :jump(Jump { bell, from: from + 1, to: to + 1 })
+      }
+    }
+  }
+}
