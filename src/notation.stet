@@ -1,0 +1,91 @@
+// Reads a score from text such as this:
+//
+//   weights 4.5 6 8 11.25   # in kilograms, from bell 1
+//   1234
+//   2 1 4 3
+import ./score { Grams, Score, Weights }
+
+// The symbols that ringers write for bells 1 to 16.
+const symbols = "1234567890ETABCD"
+
+type Kilograms = Decimal(3)
+
+pub type BadScore = bad_line(Int, Mistake) | no_rounds
+
+pub type Mistake =
+  | no_weights
+  | bad_weight(Text)
+  | bell_count(Int)
+  | not_a_bell(Text)
+  | bad_round(score.BadRound)
+
+BadScore is Shown {
+  fn text(self) -> Text {
+    match self {
+      :bad_line(number, mistake) => "line {number}: {mistake}"
+      :no_rounds => "there are no rounds to ring"
+    }
+  }
+}
+
+Mistake is Shown {
+  fn text(self) -> Text {
+    match self {
+      :no_weights => "expected the weights first, as in \"weights 4.5 6 8\""
+      :bad_weight(word) => "\"{word}\" isn't a weight from 0.01 to 20000 kg, in whole grams"
+      :bell_count(count) =>
+        "a tower has {score.min_bells} to {score.max_bells} bells, and this one has {count}"
+      :not_a_bell(word) => "\"{word}\" isn't a bell"
+      :bad_round(reason) => "{reason}"
+    }
+  }
+}
+
+pub fn parse(text: Str) -> Score fails BadScore {
+  claim if succeeds { not result.rounds.is_empty() }
+
+  var parsed: Score? = none
+  for index, line in text.lines() {
+    words = line.cut('#').0.words().list()
+    if words.is_empty() { continue }
+    add_line(edit parsed, words) catch mistake { fail :bad_line(index + 1, mistake) }
+  }
+
+  whole = parsed else fail :no_rounds
+  if whole.rounds.is_empty() { fail :no_rounds }
+  whole
+}
+
+fn add_line(edit parsed: Score?, words: [Str]) fails Mistake {
+  if edit parsed is some(so_far) {
+    round = parse_round(words)
+    so_far.add_round(round) catch reason { fail :bad_round(reason) }
+  } else {
+    parsed = Score.new(parse_weights(words))
+  }
+}
+
+fn parse_weights(words: [Str]) -> Weights fails Mistake {
+  ["weights", ..] = words else fail :no_weights
+  var weights = List<Grams>()
+  for word in words[1..] {
+    kilograms = Kilograms.read(word) else fail :bad_weight(word)
+    weights.push(Grams.of(kilograms.units) else fail :bad_weight(word))
+  }
+
+  Weights.of(weights) else fail :bell_count(words.size - 1)
+}
+
+// A round is either one word with a symbol for each bell, or a word for each bell.
+fn parse_round(words: [Str]) -> List<Int> fails Mistake {
+  if words is [word] {
+    return word.char_list().map(symbol => parse_bell("{symbol}"))
+  }
+
+  words.map(word => parse_bell(word))
+}
+
+fn parse_bell(word: Str) -> Int fails Mistake {
+  if word.size == 1 and symbols.find(word[0].upper_ascii()) is some(index) { return index + 1 }
+  word.to_int() else fail :not_a_bell(word)
+}
