@@ -9,8 +9,6 @@
 // Floats are only used to work out constants, such as the tables. Every step is in integers.
 import math { pi }
 
-must only panic explicitly
-
 pub const fraction_bits = 24
 pub const one = 1 << fraction_bits
 pub const half_turn = fixed(pi)
@@ -32,6 +30,8 @@ fn entry_angle(index: Int) -> F64 { F64(index) / 64.0 - 4.0 }
 pub fn fixed(value: F64) -> Int {
   (value * F64(one)).round().to_int() else panic("a constant is out of range")
 }
+
+pub inline fn times(a: Int, b: Int) -> Int { (a * b) >> fraction_bits }
 
 // The rope is tied to the wheel's rim, and runs from there to a pulley below. The knot passes the
 // pulley a radian before the bell hangs straight down from a handstroke. Past that point, the rope
