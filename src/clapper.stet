@@ -1,6 +1,6 @@
 // A clapper is a pendulum that hangs loose inside its bell, from a pivot just below the axle. Its
 // angle and speed are relative to the bell's. It's too light to move the bell.
-import ./tables { Angle, cosine, fixed, sine, times }
+import ./tables { Angle, Tick, cosine, fixed, sine, times }
 
 // The clapper touches the bell at this angle, on either side.
 pub const lip = fixed(0.47)
@@ -24,7 +24,7 @@ pub data BellMotion { angle: Angle, speed: Int, acceleration: Int }
 pub fn Clapper.lying_on(side: Int) -> Clapper { Clapper { angle: side * lip } }
 
 // Advances by one tick. If the clapper strikes, returns how fast it was going.
-pub inline fn Clapper.step(edit self, bell: BellMotion, tick: Int) -> Int? {
+pub inline fn Clapper.step(edit self, bell: BellMotion, tick: Tick) -> Int? {
   // It strikes just when it flies into the bell, so never in midair, nor while it lies on the bell.
   spec flying = old @speed + times((old self).acceleration(bell), tick)
   claim (result is not none)

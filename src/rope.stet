@@ -1,6 +1,6 @@
 // A rope is a damped spring that goes slack. Its top is on the wheel, and the ringer pulls on its
 // weighted tail. Speeds are positive downward.
-import ./tables { one, times }
+import ./tables { Tick, one, times }
 
 const stiffness = 8
 const tail_lightness = 64  // The bell has this many times the inertia of the tail.
@@ -14,7 +14,7 @@ pub type Rope { pub readonly stretch: Int = 0, tail_speed: Int = 0 }
 pub fn Rope.new() -> Rope { Rope {} }
 
 // Advances by one tick, and returns the tension during it. `payout` is the speed of the rope's top.
-pub inline fn Rope.step(edit self, pull: Int, payout: Int, tick: Int) -> Int {
+pub inline fn Rope.step(edit self, pull: Int, payout: Int, tick: Tick) -> Int {
   // A rope only pulls, and a slack one does nothing, whatever the ringer and the wheel are doing.
   claim result >= 0
   claim if old @stretch <= 0 { result == 0 }

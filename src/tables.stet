@@ -17,6 +17,9 @@ pub const half_turn = fixed(pi)
 pub type Angle = Int where -4 * one <= it < 4 * one
 pub type Ratio = Int where -one <= it <= one
 
+// A millisecond, in a bell's unit of time. The rope's spring isn't stable with a longer step.
+pub type Tick = Int where 0 < it <= one / 32
+
 // There are 64 entries to a radian.
 const step_bits = fraction_bits - 6
 const entry_count = 8 * 64 + 1
