@@ -1,0 +1,125 @@
+// An automatic ringer. It can feel where its bell is and how fast it's going, and hear it strike,
+// and all that it can do is pull on the rope.
+import ./bell { Bell, Stroke }
+import ./memory { Memory, PastStroke, Plan }
+import ./rope { tail_weight }
+import ./tables { Tick, cosine, fixed, half_turn, one, times }
+
+// Heights are angles past the balance, and are negative below it.
+const pause_height = fixed(0.09)
+const let_go_height = -fixed(0.9)
+const catch_height = -fixed(0.8)
+
+// A bell that's rising more slowly than this has been stopped.
+const stopped_speed = fixed(0.03)
+
+// A stroke goes through these in turn.
+type Phase = pausing | pulling | following | checking
+
+// How one stroke went. Times are in milliseconds.
+pub data Blow {
+  stroke: Stroke,
+  due: Int,
+  struck: Int?,  // none if the clapper didn't strike
+  pull: Int,
+  pause: Int,  // how long the bell was held at the top before this stroke
+}
+
+// All but the memory is about the stroke in hand.
+pub type Ringer {
+  memory: Memory,
+  stroke: Stroke,
+  plan: Plan,
+  phase: Phase = :pausing,
+  paused_at: Int,
+  pulled_at: Int = 0,
+  struck_at: Int? = none,
+  spare_energy: Int = 0,
+}
+  // How hard it pulls, and when, comes from its memory alone.
+  claim @plan == @memory.plan(@stroke)
+
+// The ringer aims to finish each swing within `allowed_ms`.
+pub fn Ringer.new(tick: Tick, allowed_ms: Int) -> Ringer {
+  Ringer.before(:hand, Memory.new(tick, allowed_ms), now: 0)
+}
+
+fn Ringer.before(stroke: Stroke, memory: Memory, now: Int) -> Ringer {
+  Ringer { memory, stroke, plan: memory.plan(stroke), paused_at: now }
+}
+
+// Returns the force to put on the rope.
+pub inline fn Ringer.force(self, bell: Bell) -> Int {
+  claim 0 <= result <= one
+
+  match @phase {
+    :pausing => holding_force(bell, @stroke.top)
+    :pulling => @plan.pull
+    :following => 0
+    :checking => holding_force(bell, -@stroke.top)
+  }
+}
+
+// Takes in what the bell did in the last millisecond. `due` is when its next blow is wanted.
+// Returns the blow once the bell has stopped at the other top.
+pub inline fn Ringer.watch(edit self, bell: Bell, has_struck: Bool, now: Int, due: Int) -> Blow? {
+  if has_struck and @phase is not :pausing and @struck_at is none { @struck_at = now }
+
+  (start, end) = (@stroke.top, -@stroke.top)
+  match @phase {
+    // A bell that's below the balance can't be held, so the ringer has to go with it.
+    :pausing => if now >= due - @plan.lead_ms or height(bell, start) < 0 {
+      (@phase, @pulled_at) = (:pulling, now)
+    }
+    :pulling => if height(bell, start) < let_go_height { @phase = :following }
+    :following => if height(bell, end) > catch_height or has_stopped_rising(bell, end) {
+      (@phase, @spare_energy) = (:checking, spare_energy(bell))
+    }
+    :checking => if has_stopped_rising(bell, end) { return @finish_stroke(now, due) }
+  }
+
+  none
+}
+
+fn Ringer.finish_stroke(edit self, now: Int, due: Int) -> Blow {
+  blow = Blow {
+    stroke: @stroke,
+    due,
+    struck: @struck_at,
+    pull: @plan.pull,
+    pause: @pulled_at - @paused_at,
+  }
+
+  var memory = copy @memory
+  memory.remember(PastStroke {
+    stroke: @stroke,
+    pull: @plan.pull,
+    lead_ms: @struck_at.map(struck => struck - @pulled_at),
+    swing_ms: now - @pulled_at,
+    spare_energy: @spare_energy,
+  })
+
+  self = Ringer.before(@stroke.next(), memory, now)
+  blow
+}
+
+inline fn height(bell: Bell, top: Int) -> Int { top * bell.angle - half_turn }
+
+inline fn has_stopped_rising(bell: Bell, top: Int) -> Bool {
+  top * bell.angle > 0 and top * bell.speed < stopped_speed
+}
+
+fn spare_energy(bell: Bell) -> Int { times(bell.speed, bell.speed) / 2 - cosine(bell.angle) - one }
+
+// Brings the bell to rest just past the balance, where it leans on the rope. A rising bell can be
+// checked hard. One that's too far over is drawn back slowly, since only its weight can stop it.
+inline fn holding_force(bell: Bell, top: Int) -> Int {
+  above = height(bell, top)
+  wanted_speed = if above < pause_height {
+    2 * (pause_height - above)
+  } else {
+    (pause_height - above) >> 1
+  }
+
+  (above - tail_weight + 8 * (top * bell.speed - wanted_speed)).clamp(0, one)
+}
