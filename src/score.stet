@@ -59,6 +59,15 @@ pub fn Score.add_round(edit self, round: [Int]) fails BadRound {
   @rounds.push(copy round)
 }
 
+// Returns where a bell comes in a round. Both the round and the place are counted from 0.
+pub fn Score.place(self, round: Size, bell: Int) -> Size {
+  require round < @rounds.size and 1 <= bell <= @weights.size
+  claim result < @rounds[round].size and @rounds[round][result] == bell
+
+  prove @rounds[round].count(each => each == bell) == 1
+  @rounds[round].find(bell) else panic("a round has every bell")
+}
+
 fn check_bells(round: [Int], bell_count: Size) fails BadRound {
   claim succeeds == has_each_bell_once(round, bell_count)
 

@@ -1,0 +1,82 @@
+// Rings a score. All of the bells advance together, and their ringers follow one beat.
+import ./bell { Bell, tick_for }
+import ./ringer { Blow, Ringer }
+import ./score { Score }
+import ./tables { fixed }
+
+// The time from one blow to the next, in milliseconds.
+pub type Gap = Int where 1 <= it <= 60_000
+
+// Small bells could go faster than this, but a listener couldn't follow them.
+const briskest_gap = 180
+
+// These are in a bell's own unit of time.
+const brisk_stroke = fixed(7.0)   // from blow to blow, with a firm pull and hardly a pause
+const settling_time = fixed(0.7)  // from being stopped at the top to being nearly still
+const start_time = fixed(12.0)    // to ease the bell off its stay, and swing it to its first blow
+
+// A clapper hit this bell. Times are in milliseconds from the start.
+pub data Strike { bell: Int, time: Int, speed: Int }
+
+pub data Ringing {
+  gap: Gap,
+  blows: List<List<Blow>>,  // for each bell, one for each round
+  strikes: List<Strike>,    // all that was heard, in order
+}
+
+// The heaviest bell sets the pace. To move a place earlier, it has one gap fewer than a round.
+pub fn natural_gap(score: Score) -> Gap {
+  max(slowest_ms(score, brisk_stroke).ceil_div(score.weights.size - 1), briskest_gap)
+}
+
+fn slowest_ms(score: Score, time: Int) -> Int {
+  time.ceil_div(tick_for(score.weights.max() else panic("a tower has bells")))
+}
+
+// Returns when each of a bell's blows is due.
+fn due_times(score: Score, bell: Int, start: Int, gap: Gap) -> List<Int> {
+  require 1 <= bell <= score.weights.size
+  claim result.size == score.rounds.size
+
+  // No bell is asked to swing more than a gap sooner or later than it does in plain rounds.
+  claim every i in 1..result.size {
+    (score.weights.size - 1) * gap <= result[i] - result[i - 1] <= (score.weights.size + 1) * gap
+  }
+
+  List.filled_by(
+    score.rounds.size,
+    i => start + (i * score.weights.size + score.place(i, bell)) * gap,
+  )
+}
+
+// One bell, and all that belongs to it.
+type Station { bell: Bell, ringer: Ringer, dues: List<Int>, blows: List<Blow> = [] }
+
+fn Station.new(score: Score, number: Int, gap: Gap) -> Station {
+  bell = Bell.new(score.weights[number - 1])
+  dues = due_times(score, number, slowest_ms(score, start_time), gap)
+  var shortest = score.weights.size * gap
+  for i in 1..dues.size { shortest = min(shortest, dues[i] - dues[i - 1]) }
+  Station { bell, ringer: Ringer.new(bell.tick, shortest - settling_time / bell.tick), dues }
+}
+
+pub fn ring(score: Score, gap: Gap) -> Ringing {
+  var stations = List.filled_by(score.weights.size, i => Station.new(score, i + 1, gap))
+  var strikes = List<Strike>(), blows_left = score.weights.size * score.rounds.size, now = 0
+  while blows_left > 0 {
+    now += 1
+    for i, edit station in stations {
+      // A bell that has rung its last blow is left standing.
+      due = station.dues.get(station.blows.size) else continue
+
+      strike = station.bell.step(station.ringer.force(station.bell))
+      if strike is some(speed) { strikes.push(Strike { bell: i + 1, time: now, speed }) }
+      if station.ringer.watch(station.bell, strike is not none, now, due) is some(blow) {
+        station.blows.push(blow)
+        blows_left -= 1
+      }
+    }
+  }
+
+  Ringing { gap, blows: stations.map(station => station.blows), strikes }
+}

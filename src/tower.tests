@@ -1,0 +1,95 @@
+import ./score { Grams, Weights }
+
+// Each number picks the pairs that swap in one change, with a bit for each.
+fn score_of(weights: Weights, changes: [u16]) -> Score {
+  var score = Score.new(weights), round = List.filled_by(weights.size, i => i + 1)
+  score.add_round(round)
+  for change in changes {
+    var place = 0
+    while place + 1 < round.size {
+      is_swap = (change >> place) & 1 == 1
+      if is_swap { round.swap(place, place + 1) }
+      place += if is_swap { 2 } else { 1 }
+    }
+
+    score.add_round(round)
+  }
+
+  score
+}
+
+fn plain_hunt(changes: Size) -> List<u16> {
+  List.filled_by(changes, i => if i % 2 == 0 { 0x5555 } else { 0xaaaa })
+}
+
+fn error(blow: Blow) -> Int { (blow.struck else panic("the bell was silent")) - blow.due }
+
+fn worst_error(ringing: Ringing, from_round: Size, to_round: Size) -> Int {
+  errors =
+    ringing.blows.flat_map(blows => blows[from_round..to_round].map(blow => error(blow).abs()))
+  errors.max() else panic("there are no blows")
+}
+
+// Judges a ringing by its strikes alone, as a listener would.
+fn expect_good_ringing(score: Score) {
+  ringing = ring(score, natural_gap(score))
+  strikes = ringing.strikes
+  expect strikes.map(strike => strike.bell) == score.rounds.flat_map(round => round)
+  for i in 1..strikes.size {
+    unevenness = (strikes[i].time - strikes[i - 1].time - ringing.gap).abs()
+    expect unevenness <= ringing.gap / (if i > 8 * score.weights.size { 8 } else { 4 })
+  }
+}
+
+const eight_bells: Weights = [
+  200_000, 220_000, 250_000, 290_000, 350_000, 400_000, 550_000, 750_000,
+]
+
+test "blows are due one gap apart, in the order asked for" {
+  score = score_of([10, 20, 30], plain_hunt(2))
+  expect score.rounds == [[1, 2, 3], [2, 1, 3], [2, 3, 1]]
+  expect due_times(score, 1, 1000, 10) == [1000, 1040, 1080]
+  expect due_times(score, 2, 1000, 10) == [1010, 1030, 1060]
+  expect due_times(score, 3, 1000, 10) == [1020, 1050, 1070]
+}
+
+test "any tower rings any changes in order, and evenly" (weights: Weights, changes: [u16; 11]) {
+  set_time_limit(120s)
+  expect_good_ringing(score_of(weights, changes))
+}
+
+test "the most extreme towers ring in order, and evenly" {
+  set_time_limit(120s)
+  weights: Weights = each(
+    [10, 10],
+    [20_000_000, 10],
+    List.filled(16, 10),
+    List.filled(16, 20_000_000),
+    List.filled_by(16, i => 20_000_000 >> i),
+  )
+  expect_good_ringing(score_of(weights, plain_hunt(2 * weights.size + 8)))
+}
+
+test "the striking gets better as the ringers learn" {
+  score = score_of(eight_bells, List.filled(19, 0))
+  ringing = ring(score, natural_gap(score))
+  expect worst_error(ringing, 0, 4) >= 15
+  expect worst_error(ringing, 16, 20) <= 2
+}
+
+type TestGap = Gap where it <= 2000
+type FewWeights = Weights where it.size <= 4
+
+test "at any pace, the blows that are reported are the strikes that were heard" (
+  weights: FewWeights,
+  changes: [u16; 7],
+  gap: TestGap,
+) {
+  set_time_limit(120s)
+  ringing = ring(score_of(weights, changes), gap)
+  for i, blows in ringing.blows {
+    heard = ringing.strikes.filter(strike => strike.bell == i + 1)
+    expect blows.size == 8
+    expect blows.map(blow => blow.due + error(blow)) == heard.map(strike => strike.time)
+  }
+}
