@@ -3,6 +3,17 @@ import server/scenarios { CommandResult, run_command, start_command }
 
 const three_bells = "weights 4 6 9\n123\n213\n"
 
+const three_bells_summary = """
+  2 rounds on 3 bells, with 479 ms between blows
+
+                pull at  pull at    pause to  pause to  pause to    mean  worst
+  bell  weight     hand     back  go earlier      stay  go later   error  error
+     1    4 kg    5.9 N    5.9 N           -         -   1123 ms  4.5 ms   6 ms
+     2    6 kg    8.8 N    8.8 N      111 ms         -         -  4.5 ms   6 ms
+     3    9 kg   13.2 N   13.2 N           -    531 ms         -  5.0 ms   7 ms
+
+  """
+
 fn with_tool(scene: fn()) {
   scenarios.run(main, autostart: false, files: [("score", three_bells)], scene)
 }
@@ -13,7 +24,7 @@ fn refused(exit_code: u8, message: Str) -> CommandResult {
 
 test "the score comes from a file or from standard input" with scenarios {
   with_tool(() => {
-    expect run_command("score") == CommandResult { stdout: "2 rounds on 3 bells\n" }
+    expect run_command("score") == CommandResult { stdout: three_bells_summary }
     expect run_command("", input: three_bells) == run_command("score")
     expect run_command("x") == refused(2, "\"x\": no such file or folder")
     expect run_command("--help").stdout.contains("usage")
@@ -29,6 +40,15 @@ test "a score that breaks a rule is refused" with scenarios {
     expect run_command("", input: "{three_bells}212")
       == refused(1, "line 4: bell 2 is in the round more than once")
     expect run_command("", input: "") == refused(1, "there are no rounds to ring")
+  })
+}
+
+test "the pace can be set, and one that's too quick for the bells is reported" with scenarios {
+  with_tool(() => {
+    expect run_command("score --gap 900").stdout.contains("with 900 ms between blows")
+    expect not run_command("score --gap 900").stdout.contains("didn't sound")
+    expect run_command("score --gap 100").stdout.contains("1 round didn't sound in the order")
+    expect run_command("score --gap {each("0", "60001", "fast")}").exit_code == 2
   })
 }
 

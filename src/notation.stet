@@ -3,12 +3,10 @@
 //   weights 4.5 6 8 11.25   # in kilograms, from bell 1
 //   1234
 //   2 1 4 3
-import ./score { Grams, Score, Weights }
+import ./score { Grams, Kilograms, Score, Weights }
 
 // The symbols that ringers write for bells 1 to 16.
 const symbols = "1234567890ETABCD"
-
-type Kilograms = Decimal(3)
 
 pub type BadScore = bad_line(Int, Mistake) | no_rounds
 

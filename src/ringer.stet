@@ -25,6 +25,9 @@ pub data Blow {
   pause: Int,  // how long the bell was held at the top before this stroke
 }
 
+// Returns how late the strike was, which is negative if it was early.
+pub fn Blow.error(self) -> Int? { (try @struck) - @due }
+
 // All but the memory is about the stroke in hand.
 pub type Ringer {
   memory: Memory,

@@ -7,6 +7,7 @@ pub const max_bells = 16  // Ringers' notation has a symbol for each of these.
 
 // The physics is steady over this range, which is 10 g to 20 tonnes.
 pub type Grams = Int where 10 <= it <= 20_000_000
+pub type Kilograms = Decimal(3)
 pub type Weights = List<Grams> where min_bells <= it.size <= max_bells
 
 // Bells are numbered from 1, and so are the places in a Jump.

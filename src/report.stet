@@ -1,0 +1,82 @@
+// Tells the user how the ringing went.
+import unicode
+import ./bell { Stroke, newtons }
+import ./ringer { Blow }
+import ./score { Grams, Kilograms, Score }
+import ./tower { Ringing, natural_gap }
+
+pub fn summary(score: Score, ringing: Ringing) -> Text {
+  var rows: List<List<Text>> = [
+    ["", "", "pull at", "pull at", "pause to", "pause to", "pause to", "mean", "worst"],
+    ["bell", "weight", "hand", "back", "go earlier", "stay", "go later", "error", "error"],
+  ]
+  for i, blows in ringing.blows { rows.push(bell_row(score, i + 1, blows)) }
+
+  var text = "{score.rounds.size.with_noun("round")} on {score.weights.size} bells, "
+  text.add("with {ringing.gap} ms between blows\n\n")
+  text.add(unicode.format_table(rows, List.filled(rows[0].size, unicode.Align.right)))
+
+  spoiled = spoiled_rounds(score, ringing)
+  if spoiled > 0 {
+    text.add("\n{spoiled.with_noun("round")} didn't sound in the order asked for. ")
+    text.add("This tower's own gap is {natural_gap(score)} ms.\n")
+  }
+
+  text
+}
+
+fn bell_row(score: Score, bell: Int, blows: [Blow]) -> List<Text> {
+  weight = score.weights[bell - 1]
+  var row: List<Text> = ["{bell}", "{Kilograms.units(weight).text().without_trailing_zeros()} kg"]
+  for stroke in Stroke.all { row.push(last_pull(blows, stroke, weight)) }
+
+  for places_moved in -1..=1 {
+    var pauses = List<Int>()
+    for i in 1..blows.size {
+      if score.place(i, bell) - score.place(i - 1, bell) == places_moved {
+        pauses.push(blows[i].pause)
+      }
+    }
+
+    row.push(milliseconds(mean(pauses), 0))
+  }
+
+  errors = blows.filter_map(blow => blow.error()?.abs())
+  row + [milliseconds(mean(errors), 1), milliseconds(errors.max().map(worst => F64(worst)), 0)]
+}
+
+// The last pull shows what the ringer had learned by the end.
+fn last_pull(blows: [Blow], stroke: Stroke, weight: Grams) -> Text {
+  last = blows.last_where(blow => blow.stroke == stroke) else return "-"
+  pull = newtons(last.pull, weight)
+  "{pull.to_fixed(if pull < 1.0 { 3 } else { 1 })} N"
+}
+
+fn mean(values: [Int]) -> F64? {
+  if values.is_empty() { none } else { F64(values.sum()) / F64(values.size) }
+}
+
+fn milliseconds(value: F64?, places: Int) -> Text {
+  if value is some(ms) { "{ms.to_fixed(places)} ms" } else { "-" }
+}
+
+// Counts the rounds in which a bell was silent, or didn't strike after the one that it should
+// follow.
+fn spoiled_rounds(score: Score, ringing: Ringing) -> Int {
+  var count = 0, previous = 0
+  for i, round in score.rounds {
+    var is_spoiled = false
+    for bell in round {
+      if ringing.blows[bell - 1][i].struck is some(time) {
+        if time <= previous { is_spoiled = true }
+        previous = time
+      } else {
+        is_spoiled = true
+      }
+    }
+
+    if is_spoiled { count += 1 }
+  }
+
+  count
+}

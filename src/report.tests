@@ -1,0 +1,39 @@
+import ./notation
+import ./tables { one }
+
+fn two_bells() -> Score { notation.parse("weights 0.1 40\n12\n21\n21\n") }
+
+// A ringing of `two_bells`, made up by hand from each bell's errors.
+fn ringing_with(light: [Int?; 3], heavy: [Int?; 3]) -> Ringing {
+  blows = [made_up([1000, 1300, 1500], light), made_up([1100, 1200, 1400], heavy)]
+  Ringing { gap: 100, blows: copy blows, strikes: [] }
+}
+
+fn made_up(dues: [Int; 3], errors: [Int?; 3]) -> List<Blow> {
+  List.filled_by(3, i => Blow {
+    stroke: Stroke.all[i % 2],
+    due: dues[i],
+    struck: errors[i].map(error => dues[i] + error),
+    pull: one / (2 + i),
+    pause: 10 * (i + 1),
+  })
+}
+
+test "the summary has each bell's last pulls, mean pauses and errors" {
+  expect summary(two_bells(), ringing_with([-9, 2, 0], [1, 1, 2])) == """
+    3 rounds on 2 bells, with 100 ms between blows
+
+                  pull at  pull at    pause to  pause to  pause to    mean  worst
+    bell  weight     hand     back  go earlier      stay  go later   error  error
+       1  0.1 kg  0.092 N  0.123 N           -     30 ms     20 ms  3.7 ms   9 ms
+       2   40 kg   36.8 N   49.0 N       20 ms     30 ms         -  1.3 ms   2 ms
+
+    """
+}
+
+test "a round is spoiled by a silent bell, a clash or a bell out of turn" {
+  expect spoiled_rounds(two_bells(), ringing_with([99, 0, 0], [0, 0, 0])) == 0
+  expect spoiled_rounds(two_bells(), ringing_with([0, none, 0], [0, 0, 0])) == 1
+  expect spoiled_rounds(two_bells(), ringing_with([100, 0, 0], [0, 0, 0])) == 1
+  expect spoiled_rounds(two_bells(), ringing_with([0, 0, 0], [0, 150, 150])) == 2
+}
