@@ -1,4 +1,4 @@
-// belltower [SCORE] [--gap MS]
+// belltower [SCORE] [--errors FILE] [--gap MS]
 import cli
 import io
 import system
@@ -9,18 +9,35 @@ import ./tower { Gap }
 // Rings a score on a simulated tower.
 data Options {
   score: cli.File?,  // the bells' weights and the rounds, or standard input if it's left out
+  errors: cli.File?,  // write every blow's striking error here, as CSV
   gap: Gap?,  // milliseconds between blows, in place of the pace that suits the heaviest bell
 }
 
-Options is cli.Cli { score as "SCORE", gap as "--gap MS" }
+Options is cli.Cli {
+  score as "SCORE", errors as "--errors FILE", gap as "--gap MS"
+}
 
-type Failure = bad_score(Text) | read_failed(Text) | write_failed(Text)
+type Failure = bad_score(Text) | read_failed(Text) | same_file | write_failed(Text)
 
 fn run(options: Options) fails Failure {
   input = io.reader_or_stdin(options.score?.path()).read_all() catch e { fail :read_failed("{e}") }
   score = notation.parse(input.utf8_lossy()) catch e { fail :bad_score("{e}") }
   ringing = tower.ring(score, options.gap else tower.natural_gap(score))
+  if options.errors is some(file) {
+    check_distinct(file, options.score)
+    io.save_or_print(file.path(), add => report.write_errors(score, ringing, add)) catch e {
+      fail :write_failed("{e}")
+    }
+  }
+
   io.with_stdout(add => add(report.summary(score, ringing))) catch e { fail :write_failed("{e}") }
+}
+
+// Keeps an output from replacing another of the run's files.
+fn check_distinct(output: cli.File, other: cli.File?) fails Failure {
+  kept = other else return
+  is_same = io.is_same_file(output.path(), kept.path()) catch e { fail :write_failed("{e}") }
+  if is_same { fail :same_file }
 }
 
 fn report_error(exit_code: u8, message: Str) -> u8 {
@@ -33,6 +50,7 @@ fn main() -> u8 {
     return match failure {
       :bad_score(message) => report_error(1, message)
       :read_failed(message) => report_error(2, message)
+      :same_file => report_error(2, "the score and each output need a file of their own")
       :write_failed(message) => report_error(3, message)
     }
   }

@@ -1,5 +1,5 @@
 // These tests run the real main on a simulated machine.
-import server/scenarios { CommandResult, run_command, start_command }
+import server/scenarios { CommandResult, read_file, run_command, start_command }
 
 const three_bells = "weights 4 6 9\n123\n213\n"
 
@@ -49,6 +49,19 @@ test "the pace can be set, and one that's too quick for the bells is reported" w
     expect not run_command("score --gap 900").stdout.contains("didn't sound")
     expect run_command("score --gap 100").stdout.contains("1 round didn't sound in the order")
     expect run_command("score --gap {each("0", "60001", "fast")}").exit_code == 2
+  })
+}
+
+test "the errors are written to a file, but never over the score" with scenarios {
+  with_tool(() => {
+    expect run_command("score --errors e.csv") == CommandResult { stdout: three_bells_summary }
+    lines = (read_file("e.csv") else "").lines()
+    expect lines.size == 7 and lines[4].starts_with("2,1,2,back,8.8290,111,")
+
+    expect run_command("score --errors ./score")
+      == refused(2, "the score and each output need a file of their own")
+    expect read_file("score") == three_bells
+    expect run_command("score --errors nowhere/e.csv").exit_code == 3
   })
 }
 

@@ -80,3 +80,20 @@ fn spoiled_rounds(score: Score, ringing: Ringing) -> Int {
 
   count
 }
+
+// Writes a line of CSV for each blow, in the order that they were due.
+pub fn write_errors<E>(score: Score, ringing: Ringing, add: fn([u8]) fails E) {
+  add("round,place,bell,stroke,pull_newtons,pause_ms,due_ms,struck_ms,error_ms\n")
+  for i, round in score.rounds {
+    for place, bell in round {
+      blow = ringing.blows[bell - 1][i]
+      pull = newtons(blow.pull, score.weights[bell - 1]).to_fixed(4)
+      add("{i + 1},{place + 1},{bell},{blow.stroke.name},{pull},{blow.pause},{blow.due},")
+      add("{cell(blow.struck)},{cell(blow.error())}\n")
+    }
+  }
+}
+
+fn cell(value: Int?) -> Text {
+  if value is some(number) { "{number}" } else { "" }
+}

@@ -37,3 +37,18 @@ test "a round is spoiled by a silent bell, a clash or a bell out of turn" {
   expect spoiled_rounds(two_bells(), ringing_with([100, 0, 0], [0, 0, 0])) == 1
   expect spoiled_rounds(two_bells(), ringing_with([0, 0, 0], [0, 150, 150])) == 2
 }
+
+test "the errors have a line for each blow, and a silent one has no time" {
+  var written = List<u8>()
+  write_errors(two_bells(), ringing_with([-9, none, 0], [1, 1, 2]), bytes => written.extend(bytes))
+  expect written.utf8_lossy() == """
+    round,place,bell,stroke,pull_newtons,pause_ms,due_ms,struck_ms,error_ms
+    1,1,1,hand,0.1839,10,1000,991,-9
+    1,2,2,hand,73.5750,10,1100,1101,1
+    2,1,2,back,49.0500,20,1200,1201,1
+    2,2,1,back,0.1226,20,1300,,
+    3,1,2,hand,36.7875,30,1400,1402,2
+    3,2,1,hand,0.0920,30,1500,1500,0
+
+    """
+}
