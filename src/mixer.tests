@@ -1,0 +1,67 @@
+import ./tables { one }
+
+// A plain version, in floats. It returns the audio before its volume is set.
+fn plain_mix(voices: [Voice], strikes: [Strike]) -> List<F64> {
+  var audio = List<F64>()
+  for strike in strikes {
+    for i, sample in voices[strike.bell - 1].samples {
+      at = strike.time * 48 + i
+      audio.grow_to(at + 1, 0.0)
+      audio[at] += F64(sample) * F64(strike.speed)
+    }
+  }
+
+  audio
+}
+
+// Renders the audio in two parts.
+fn Mixer.samples(self, split: Size = 0) -> List<Int> {
+  var bytes = List.filled(2 * @sample_count, u8(0xff))
+  at = min(split, @sample_count)
+  @render(0, edit bytes[..2 * at])
+  @render(at, edit bytes[2 * at..])
+  List.filled_by(@sample_count, i => Int(i16.wrap(bytes.load_le16(2 * i))))
+}
+
+// These are as loud as they can be, and the second is longer than a block.
+fn harsh_voices() -> List<Voice> {
+  [
+    Voice.of(List.filled(100, i16(32767))),
+    Voice.of(List.filled_by(5000, i => i16(-32767 + 3 * i))),
+    Voice.of(List.filled_by(1000, i => i16(if i % 3 == 0 { 32767 - i } else { i - 32767 }))),
+  ]
+}
+
+type BellNumber = Int where 1 <= it <= 3
+type Speed = Int where one / 4 <= it <= 4 * one
+type Hits = List<(BellNumber, u8, Speed)> where 1 <= it.size <= 20
+
+test "the audio is the strikes' voices added up, and never clips" (hits: Hits, split: u16) {
+  var strikes = List<Strike>(), time = 0
+  for (bell, wait, speed) in hits {
+    time += wait
+    strikes.push(Strike { bell, time, speed })
+  }
+
+  expected = plain_mix(harsh_voices(), strikes)
+  samples = Mixer.new(harsh_voices(), strikes).samples(split)
+  expect samples.size == expected.size
+
+  // Rounding loses less than 1 for each strike's gain, and 1 more at the end.
+  volume = 32_000.0 / F64(loudest_possible(harsh_voices(), strikes))
+  expect every i, sample in samples {
+    sample.abs() <= 32_000 and (F64(sample) - expected[i] * volume).abs() <= F64(strikes.size + 1)
+  }
+}
+
+test "bells that strike at once share the volume, and there's silence between strikes" {
+  clash = Strike { bell: 1, time: 1, speed: one }
+  samples = Mixer.new(harsh_voices(), [clash, clash, Strike { ..clash, time: 10 }]).samples()
+  expect samples
+    == List.filled(48, 0)
+      + List.filled(100, 31_999)
+      + List.filled(332, 0)
+      + List.filled(100, 15_999)
+}
+
+test "no strikes make no audio" { expect Mixer.new(harsh_voices(), []).samples().is_empty() }
