@@ -1,20 +1,25 @@
-// belltower [SCORE] [--errors FILE] [--gap MS]
+// belltower [SCORE] [--audio FILE] [--errors FILE] [--gap MS]
 import cli
 import io
 import system
+import ./mixer { Mixer }
 import ./notation
 import ./report
-import ./tower { Gap }
+import ./score { Score }
+import ./tower { Gap, Ringing }
+import ./voice
+import ./wav
 
-// Rings a score on a simulated tower.
+// Rings a score on a simulated tower, and prints how each bell was handled.
 data Options {
   score: cli.File?,  // the bells' weights and the rounds, or standard input if it's left out
+  audio: cli.File?,  // write the sound here, as WAV
   errors: cli.File?,  // write every blow's striking error here, as CSV
   gap: Gap?,  // milliseconds between blows, in place of the pace that suits the heaviest bell
 }
 
 Options is cli.Cli {
-  score as "SCORE", errors as "--errors FILE", gap as "--gap MS"
+  score as "SCORE", audio as "--audio FILE", errors as "--errors FILE", gap as "--gap MS"
 }
 
 type Failure = bad_score(Text) | read_failed(Text) | same_file | write_failed(Text)
@@ -22,22 +27,41 @@ type Failure = bad_score(Text) | read_failed(Text) | same_file | write_failed(Te
 fn run(options: Options) fails Failure {
   input = io.reader_or_stdin(options.score?.path()).read_all() catch e { fail :read_failed("{e}") }
   score = notation.parse(input.utf8_lossy()) catch e { fail :bad_score("{e}") }
+  check_distinct(options.audio, options.score)
+  check_distinct(options.errors, options.score)
+  check_distinct(options.errors, options.audio)
+
   ringing = tower.ring(score, options.gap else tower.natural_gap(score))
-  if options.errors is some(file) {
-    check_distinct(file, options.score)
-    io.save_or_print(file.path(), add => report.write_errors(score, ringing, add)) catch e {
-      fail :write_failed("{e}")
-    }
-  }
+  if options.errors is some(file) { save_errors(file, score, ringing) }
+
+  // Two names for one new file can only be recognized once it exists.
+  check_distinct(options.errors, options.audio)
+  if options.audio is some(file) { save_audio(file, score, ringing) }
 
   io.with_stdout(add => add(report.summary(score, ringing))) catch e { fail :write_failed("{e}") }
 }
 
 // Keeps an output from replacing another of the run's files.
-fn check_distinct(output: cli.File, other: cli.File?) fails Failure {
-  kept = other else return
-  is_same = io.is_same_file(output.path(), kept.path()) catch e { fail :write_failed("{e}") }
+fn check_distinct(first: cli.File?, second: cli.File?) fails Failure {
+  (some(a), some(b)) = (first, second) else return
+  is_same = io.is_same_file(a.path(), b.path()) catch e { fail :write_failed("{e}") }
   if is_same { fail :same_file }
+}
+
+fn save_errors(file: cli.File, score: Score, ringing: Ringing) fails Failure {
+  io.save_or_print(file.path(), add => report.write_errors(score, ringing, add)) catch e {
+    fail :write_failed("{e}")
+  }
+}
+
+fn save_audio(file: cli.File, score: Score, ringing: Ringing) fails Failure {
+  mixer = Mixer.new(voice.voices(score.weights), ringing.strikes)
+  io.save_or_print(file.path(), add => wav.write(mixer, add)) catch e {
+    fail :write_failed(match e {
+      wav.TooLong(_) => "the ringing is too long for a WAV file, which holds 12.4 hours"
+      io.Error(reason) => "{reason}"
+    })
+  }
 }
 
 fn report_error(exit_code: u8, message: Str) -> u8 {

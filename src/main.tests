@@ -1,5 +1,5 @@
 // These tests run the real main on a simulated machine.
-import server/scenarios { CommandResult, read_file, run_command, start_command }
+import server/scenarios { CommandResult, read_file, read_file_bytes, run_command, start_command }
 
 const three_bells = "weights 4 6 9\n123\n213\n"
 
@@ -62,6 +62,35 @@ test "the errors are written to a file, but never over the score" with scenarios
       == refused(2, "the score and each output need a file of their own")
     expect read_file("score") == three_bells
     expect run_command("score --errors nowhere/e.csv").exit_code == 3
+  })
+}
+
+test "the audio is silent until the first blow's reported time" with scenarios {
+  with_tool(() => {
+    expect run_command("score --audio a.wav --errors e.csv")
+      == CommandResult { stdout: three_bells_summary }
+    first_blow = (read_file("e.csv") else "").lines()[1]
+    struck = first_blow.split(',').get(7)?.to_int() else panic("the bell was silent")
+    audio = read_file_bytes("a.wav") else panic("there's no audio")
+    expect audio.le32(40) == u32(audio.size - 44)
+
+    // A voice's first sample is 0.
+    expect audio[44..].find_where(byte => byte != 0) == 2 * (48 * struck + 1)
+  })
+}
+
+test "the audio never replaces the score or the errors" with scenarios {
+  with_tool(() => {
+    expect run_command("score --audio {each("score", "out --errors ./out")}")
+      == refused(2, "the score and each output need a file of their own")
+    expect read_file("score") == three_bells
+  })
+}
+
+test "a refused score writes nothing" with scenarios {
+  with_tool(() => {
+    expect run_command("--audio a.wav --errors e.csv", input: "{three_bells}321").exit_code == 1
+    expect read_file_bytes("a.wav") is none and read_file("e.csv") is none
   })
 }
 
