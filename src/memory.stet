@@ -15,7 +15,7 @@ pub data Plan { pull: Pull, lead_ms: Int }
 pub data PastStroke {
   stroke: Stroke,
   pull: Pull,
-  lead_ms: Int?,      // from pulling off to the strike, or none if there wasn't one
+  lead_ms: Int?,      // from pulling off a still bell to the strike, or none if there wasn't one
   swing_ms: Int,      // from pulling off to stopping at the other top
   spare_energy: Int,  // how much more the rising bell had than it needed to reach the balance
 }
@@ -90,10 +90,14 @@ fn Memory.better_pull(self, past: PastStroke) -> Pull {
   max(for_height, for_time).clamp(gentlest, hardest)
 }
 
-// Returns the lead that a past stroke would have had with another pull. A bell leaves the balance
-// exponentially, so the difference is the logarithm of the pulls' ratio, which is near
-// 2(a-b)/(a+b).
+// Returns the lead that a past stroke would have had with another pull.
 fn Memory.lead_with(self, pull: Pull, past: PastStroke) -> Int? {
-  (was, will_be) = (past.pull - holding_pull, pull - holding_pull)
-  (try past.lead_ms) + 2 * (was - will_be) * one / (was + will_be) / @tick
+  (try past.lead_ms) + delay_ms(past.pull, pull, @tick)
+}
+
+// Returns how much later a bell strikes with one pull in place of another. It leaves the balance
+// exponentially, so that's the logarithm of a ratio, which is near 2(a - b)/(a + b).
+pub fn delay_ms(usual_pull: Int, pull: Int, tick: Tick) -> Int {
+  (a, b) = (usual_pull - holding_pull, pull - holding_pull)
+  2 * (a - b) * one / ((a + b) * tick)
 }

@@ -1,7 +1,7 @@
 // An automatic ringer. It can feel where its bell is and how fast it's going, and hear it strike,
 // and all that it can do is pull on the rope.
 import ./bell { Bell, Stroke }
-import ./memory { Memory, PastStroke, Plan }
+import ./memory { Memory, PastStroke, Plan, delay_ms }
 import ./rope { tail_weight }
 import ./tables { Tick, cosine, fixed, half_turn, one, times }
 
@@ -36,6 +36,7 @@ pub type Ringer {
   phase: Phase = :pausing,
   paused_at: Int,
   pulled_at: Int = 0,
+  creep_ms: Int = 0,  // how much the bell was delayed by not being still when it was pulled off
   struck_at: Int? = none,
   spare_energy: Int = 0,
 }
@@ -70,9 +71,12 @@ pub inline fn Ringer.watch(edit self, bell: Bell, has_struck: Bool, now: Int, du
 
   (start, end) = (@stroke.top, -@stroke.top)
   match @phase {
-    // A bell that's below the balance can't be held, so the ringer has to go with it.
-    :pausing => if now >= due - @plan.lead_ms or height(bell, start) < 0 {
-      (@phase, @pulled_at) = (:pulling, now)
+    :pausing => {
+      // A bell that's below the balance can't be held, so the ringer has to go with it.
+      creep_ms = @creep_delay(bell)
+      if now + @plan.lead_ms + creep_ms >= due or height(bell, start) < 0 {
+        (@phase, @pulled_at, @creep_ms) = (:pulling, now, creep_ms)
+      }
     }
     :pulling => if height(bell, start) < let_go_height { @phase = :following }
     :following => if height(bell, end) > catch_height or has_stopped_rising(bell, end) {
@@ -82,6 +86,13 @@ pub inline fn Ringer.watch(edit self, bell: Bell, has_struck: Bool, now: Int, du
   }
 
   none
+}
+
+// After a short pause the bell is still creeping upward, which is as if the pull were that much
+// less.
+inline fn Ringer.creep_delay(self, bell: Bell) -> Int {
+  creep = height(bell, @stroke.top) + @stroke.top * bell.speed - pause_height
+  delay_ms(@plan.pull, @plan.pull - creep, bell.tick)
 }
 
 fn Ringer.finish_stroke(edit self, now: Int, due: Int) -> Blow {
@@ -97,7 +108,7 @@ fn Ringer.finish_stroke(edit self, now: Int, due: Int) -> Blow {
   memory.remember(PastStroke {
     stroke: @stroke,
     pull: @plan.pull,
-    lead_ms: @struck_at.map(struck => struck - @pulled_at),
+    lead_ms: @struck_at.map(struck => struck - @pulled_at - @creep_ms),
     swing_ms: now - @pulled_at,
     spare_energy: @spare_energy,
   })

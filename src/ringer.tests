@@ -39,11 +39,10 @@ test "a bell moves a place by a longer or a shorter pause" {
   dues[16] += 250
   blows = ring_alone(100_000, 1600, dues)
   expect (blows[16].pause - blows[14].pause - 250).abs() <= 3
-  expect (blows[17].pause - blows[15].pause + 250).abs() <= 3
-  expect miss(blows[16]) <= 2
 
-  // After a short pause the bell is still creeping upward, so it comes down a little late.
-  expect blows[17].struck == blows[17].due + 4
+  // After so short a pause the bell is still creeping upward, which takes 7 ms more to allow for.
+  expect blows[17].pause == blows[15].pause - 250 - 7
+  expect miss(blows[16]) <= 2 and miss(blows[17]) <= 2
 }
 
 // The rules of thumb are far out here, so only learning can put the ringer right.
