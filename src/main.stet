@@ -55,6 +55,7 @@ fn save_errors(file: cli.File, score: Score, ringing: Ringing) fails Failure {
 }
 
 fn save_audio(file: cli.File, score: Score, ringing: Ringing) fails Failure {
+  // allow(slow-guard): it's one pass over the strikes, once in a run
   mixer = Mixer.new(voice.voices(score.weights), ringing.strikes)
   io.save_or_print(file.path(), add => wav.write(mixer, add)) catch e {
     fail :write_failed(match e {

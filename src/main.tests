@@ -79,6 +79,26 @@ test "the audio is silent until the first blow's reported time" with scenarios {
   })
 }
 
+test "every sound in the audio begins with a blow in the errors file" with scenarios {
+  with_tool(() => {
+    // These bells die away between blows.
+    score = "weights 0.01 0.012 0.02\n123\n213\n231\n"
+    expect run_command("--audio a.wav --errors e.csv --gap 800", input: score).exit_code == 0
+    blows =
+      (read_file("e.csv") else "").lines()[1..].filter_map(line => line.split(',').get(7)?.to_int())
+    audio = read_file_bytes("a.wav") else panic("there's no audio")
+
+    var onsets = List<Int>(), last_sound = -48
+    for i in 0..(audio.size - 44) / 2 {
+      if audio.le16(44 + 2 * i) == 0 { continue }
+      if i - last_sound > 480 { onsets.push(i / 48) }
+      last_sound = i
+    }
+
+    expect blows.size == 9 and onsets == blows
+  })
+}
+
 test "the audio never replaces the score or the errors" with scenarios {
   with_tool(() => {
     expect run_command("score --audio {each("score", "out --errors ./out")}")

@@ -79,7 +79,7 @@ simd fn Mixer.render_block(self, first: Size, edit out: [u8]) {
     }
   }
 
-  for i in 0..out.size / 2 { out.store_le16(2 * i, u16.wrap(totals[i] >> gain_bits)) }
+  for i in 0..out.size / 2 { out.store_le16(2 * i, u16.wrap(i16(totals[i] >> gain_bits))) }
 }
 
 // The gains keep every total within `loudest_sample << gain_bits`, so this never really wraps.

@@ -40,7 +40,7 @@ pub type Ringer {
   struck_at: Int? = none,
   spare_energy: Int = 0,
 }
-  // How hard it pulls, and when, comes from its memory alone.
+  // The pull and the lead come from its memory alone.
   claim @plan == @memory.plan(@stroke)
 
 // The ringer aims to finish each swing within `allowed_ms`.
