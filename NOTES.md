@@ -18,3 +18,15 @@
 6. At the tower's own pace, heavy and light bells ring in the order asked for, and evenly once the
    ringers have learned them.
 7. The striking errors are those of the blows that are heard in the audio.
+
+## Other rules
+- The tower's own gap is never under 180 ms, however light its bells are.
+- A gap that's too short for the bells isn't refused. They fall behind, the summary counts the rounds
+  that didn't sound in order, and the exit code is 0.
+- The bells start mouth up, and the first round is at handstroke. Times count from then, so the audio
+  opens with a silence of up to 6 seconds, and a blow's pause in the first round includes that wait.
+- A clapper that only settles against its bell, at under about 40% of a normal strike's speed, makes
+  no sound. A blow with no strike has empty `struck_ms` and `error_ms` cells.
+- The bells are tuned to a major scale in order of weight, whatever their numbers.
+- An output can't be the score's file or the other output's. Each is written whole or not at all,
+  and the errors come first, so they're kept if the audio then fails.
