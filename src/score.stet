@@ -29,6 +29,7 @@ BadRound is Shown {
 // Each round lists the bells' numbers in the order that they should strike.
 pub type Score { pub readonly weights: Weights, pub readonly rounds: List<List<Int>> }
   claim every round in @rounds { has_each_bell_once(round, @weights.size) }
+  claim every round in @rounds { round.size == @weights.size }
   claim every i in 1..@rounds.size { is_change(@rounds[i - 1], @rounds[i]) }
 
 spec fn has_each_bell_once(round: [Int], bell_count: Int) -> Bool {
@@ -57,6 +58,7 @@ pub fn Score.add_round(edit self, round: [Int]) fails BadRound {
 
   check_bells(round, @weights.size)
   if @rounds.last() is some(last) { check_change(last, round) }
+  proof has_a_place_for_each_bell(round, @weights.size)
   @rounds.push(copy round)
 }
 
@@ -64,6 +66,9 @@ pub fn Score.add_round(edit self, round: [Int]) fails BadRound {
 pub fn Score.place(self, round: Size, bell: Int) -> Size {
   require round < @rounds.size and 1 <= bell <= @weights.size
   claim result < @rounds[round].size and @rounds[round][result] == bell
+  claim every place, other in @rounds[round] {
+    if other == bell { result == place }
+  }
 
   prove @rounds[round].count(each => each == bell) == 1
   @rounds[round].find(bell) else panic("a round has every bell")
@@ -93,4 +98,30 @@ fn check_change(before: [Int], after: [Int]) fails BadRound {
       }
     }
   }
+}
+
+proof fn has_a_place_for_each_bell(round: [Int], bell_count: Size) {
+  require has_each_bell_once(round, bell_count)
+  claim round.size == bell_count
+
+  prove every i in 0..round.size {
+    every j in i + 1..round.size { round[i] != round[j] }
+  } by {
+    is_not_repeated(round, round[i], i, j)
+  }
+
+  pigeonhole_in_range(round, bell => bell, 1, bell_count + 1)
+  bells = range_list(1, bell_count + 1)
+  prove every i in 0..bell_count { bells[i] == i + 1 }
+  prove every bell in bells { round.has(bell) } by { prove round.count(each => each == bell) == 1 }
+  pigeonhole(bells, bell => bell, round)
+}
+
+proof fn is_not_repeated(round: [Int], bell: Int, first: Int, second: Int) {
+  require 0 <= first < second < round.size and round.count(each => each == bell) == 1
+  claim round[first] != bell or round[second] != bell
+
+  prove round == round[..second] + round[second..]
+  prove if round[first] == bell { round[..second].count(each => each == bell) >= 1 }
+  prove if round[second] == bell { round[second..].count(each => each == bell) >= 1 }
 }

@@ -26,6 +26,8 @@ pub data Ringing {
 
 // The heaviest bell sets the pace. To move a place earlier, it has one gap fewer than a round.
 pub fn natural_gap(score: Score) -> Gap {
+  claim result >= 180
+
   max(slowest_ms(score, brisk_stroke).ceil_div(score.weights.size - 1), briskest_gap)
 }
 
@@ -33,10 +35,22 @@ fn slowest_ms(score: Score, time: Int) -> Int {
   time.ceil_div(tick_for(score.weights.max() else panic("a tower has bells")))
 }
 
+// The blows fall one gap apart, place after place and round after round.
+spec fn beat(score: Score, start: Int, gap: Int, round: Int, place: Int) -> Int {
+  start + (round * score.weights.size + place) * gap
+}
+
 // Returns when each of a bell's blows is due.
 fn due_times(score: Score, bell: Int, start: Int, gap: Gap) -> List<Int> {
   require 1 <= bell <= score.weights.size
   claim result.size == score.rounds.size
+
+  // Each is due on the beat of the place that the score gives the bell.
+  claim every i, round in score.rounds {
+    every place, other in round {
+      if other == bell { result[i] == beat(score, start, gap, i, place) }
+    }
+  }
 
   // No bell is asked to swing more than a gap sooner or later than it does in plain rounds.
   claim every i in 1..result.size {
