@@ -37,6 +37,15 @@ pub fn Memory.remember(edit self, past: PastStroke) {
   @recent = [past, @recent[0], @recent[1], @recent[2]]
 }
 
+// Whether this is `earlier` with one more stroke of this kind and pull, in place of its oldest.
+pub spec fn Memory.follows(self, earlier: Memory, stroke: Stroke, pull: Int) -> Bool {
+  [some(newest), a, b, c] = @recent else return false
+  newest.stroke == stroke
+    and newest.pull == pull
+    and [a, b, c] == [earlier.recent[0], earlier.recent[1], earlier.recent[2]]
+    and (@tick, @allowed_ms) == (earlier.tick, earlier.allowed_ms)
+}
+
 // Four strokes leave no trace of any before them.
 pub proof fn older_strokes_are_forgotten(a: Memory, b: Memory, last: [PastStroke; 4]) {
   require a.tick == b.tick and a.allowed_ms == b.allowed_ms

@@ -37,7 +37,7 @@ pub type Ringer {
   paused_at: Int,
   pulled_at: Int = 0,
   creep_ms: Int = 0,  // how much the bell was delayed by not being still when it was pulled off
-  struck_at: Int? = none,
+  pub readonly struck_at: Int? = none,
   spare_energy: Int = 0,
 }
   // The pull and the lead come from its memory alone.
@@ -55,6 +55,7 @@ fn Ringer.before(stroke: Stroke, memory: Memory, now: Int) -> Ringer {
 // Returns the force to put on the rope.
 pub inline fn Ringer.force(self, bell: Bell) -> Int {
   claim 0 <= result <= one
+  claim if @phase is :pulling { result == @plan.pull }
 
   match @phase {
     :pausing => holding_force(bell, @stroke.top)
@@ -64,10 +65,34 @@ pub inline fn Ringer.force(self, bell: Bell) -> Int {
   }
 }
 
+// A stroke's blow is the first strike after the bell is pulled off. Any other is a stray.
+pub inline fn Ringer.awaits_strike(self) -> Bool {
+  claim if result { @struck_at is none }
+
+  @phase is not :pausing and @struck_at is none
+}
+
 // Takes in what the bell did in the last millisecond. `due` is when its next blow is wanted.
 // Returns the blow once the bell has stopped at the other top.
 pub inline fn Ringer.watch(edit self, bell: Bell, has_struck: Bool, now: Int, due: Int) -> Blow? {
-  if has_struck and @phase is not :pausing and @struck_at is none { @struck_at = now }
+  // A blow has the time of the strike that was awaited, which is never lost, moved or used twice.
+  spec heard = if has_struck and (old self).awaits_strike() { some(now) } else { old @struck_at }
+  claim if result is some(blow) {
+    blow.due == due and blow.struck == heard and @struck_at is none
+  } else {
+    @struck_at == heard
+  }
+
+  // The memory only changes as a stroke ends, and the ringer takes nothing else into the next one.
+  claim if result is some(blow) {
+    (blow.stroke, blow.pull) == (old @stroke, old @plan.pull)
+      and @memory.follows(old @memory, blow.stroke, blow.pull)
+      and self == Ringer.before(blow.stroke.next(), @memory, now)
+  } else {
+    @memory == old @memory and @stroke == old @stroke
+  }
+
+  if has_struck and @awaits_strike() { @struck_at = now }
 
   (start, end) = (@stroke.top, -@stroke.top)
   match @phase {

@@ -57,3 +57,22 @@ test "a ringer that can't keep up pulls its hardest, and strikes late" {
   expect blows[19].pull == fixed(0.7) and blows[19].pause == 1
   expect blows[19].struck is some(struck) and struck > blows[19].due + 5000
 }
+
+// Rings one handstroke, while the ringer is told of a strike at each of these times and no others.
+fn stroke_with_strikes(times: [Int]) -> Blow {
+  var bell = Bell.new(5000), now = 0
+  var ringer = Ringer.new(bell.tick, 1500)
+  loop {
+    _ = bell.step(ringer.force(bell))
+    now += 1
+    if ringer.watch(bell, times.has(now), now, due: 3000) is some(blow) { return blow }
+  }
+}
+
+test "a blow is the first strike after the pull, and not one in the pause or a second" {
+  pulled_at = stroke_with_strikes([]).pause
+  expect stroke_with_strikes([]).struck is none
+  expect stroke_with_strikes([100, pulled_at]).struck is none
+  expect stroke_with_strikes([pulled_at + 1]).struck == pulled_at + 1
+  expect stroke_with_strikes([100, 2900, 3000]).struck == 2900
+}
