@@ -27,6 +27,8 @@
   opens with a silence of up to 6 seconds, and a blow's pause in the first round includes that wait.
 - A clapper that only settles against its bell, at under about 40% of a normal strike's speed, makes
   no sound. A blow with no strike has empty `struck_ms` and `error_ms` cells.
+- A blow is the first strike after its bell is pulled off. Any other is a stray, which is heard in
+  the audio and counted in the summary, but has no line in the errors.
 - The bells are tuned to a major scale in order of weight, whatever their numbers.
 - An output can't be the score's file or the other output's. Each is written whole or not at all,
   and the errors come first, so they're kept if the audio then fails.

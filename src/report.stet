@@ -22,6 +22,11 @@ pub fn summary(score: Score, ringing: Ringing) -> Text {
     text.add("This tower's own gap is {natural_gap(score)} ms.\n")
   }
 
+  strays = ringing.strikes.count(strike => strike.is_stray)
+  if strays > 0 {
+    text.add("\n{strays.with_noun("stray strike")} sounded too, which the errors leave out.\n")
+  }
+
   text
 }
 

@@ -1,5 +1,6 @@
 import ./notation
 import ./tables { one }
+import ./tower { Strike }
 
 fn two_bells() -> Score { notation.parse("weights 0.1 40\n12\n21\n21\n") }
 
@@ -29,6 +30,14 @@ test "the summary has each bell's last pulls, mean pauses and errors" {
        2   40 kg   36.8 N   49.0 N       20 ms     30 ms         -  1.3 ms   2 ms
 
     """
+}
+
+test "the summary counts the strikes that were no part of a blow" {
+  clean = ringing_with([0, 0, 0], [0, 0, 0])
+  strike = Strike { bell: 1, time: 1000, speed: one }
+  stray = Strike { ..strike, time: 1050, is_stray: true }
+  expect summary(two_bells(), Ringing { ..clean, strikes: [strike, stray, stray] })
+    == summary(two_bells(), clean) + "\n2 stray strikes sounded too, which the errors leave out.\n"
 }
 
 test "a round is spoiled by a silent bell, a clash or a bell out of turn" {

@@ -16,7 +16,8 @@ const settling_time = fixed(0.7)  // from being stopped at the top to being near
 const start_time = fixed(12.0)    // to ease the bell off its stay, and swing it to its first blow
 
 // A clapper hit this bell. Times are in milliseconds from the start.
-pub data Strike { bell: Int, time: Int, speed: Int }
+// A stray is one that's no part of a blow, because it came in a pause or was a stroke's second.
+pub data Strike { bell: Int, time: Int, speed: Int, is_stray: Bool = false }
 
 pub data Ringing {
   gap: Gap,
@@ -64,31 +65,41 @@ fn due_times(score: Score, bell: Int, start: Int, gap: Gap) -> List<Int> {
 }
 
 // One bell, and all that belongs to it.
-type Station { bell: Bell, ringer: Ringer, dues: List<Int>, blows: List<Blow> = [] }
+type Station { number: Int, bell: Bell, ringer: Ringer, dues: List<Int>, blows: List<Blow> = [] }
 
 fn Station.new(score: Score, number: Int, gap: Gap) -> Station {
   bell = Bell.new(score.weights[number - 1])
   dues = due_times(score, number, slowest_ms(score, start_time), gap)
   var shortest = score.weights.size * gap
   for i in 1..dues.size { shortest = min(shortest, dues[i] - dues[i - 1]) }
-  Station { bell, ringer: Ringer.new(bell.tick, shortest - settling_time / bell.tick), dues }
+  ringer = Ringer.new(bell.tick, shortest - settling_time / bell.tick)
+  Station { number, bell, ringer, dues }
+}
+
+inline fn Station.is_finished(self) -> Bool { @blows.size >= @dues.size }
+
+// Advances by the millisecond that ends at `now`, and returns the strike if there was one.
+inline fn Station.step(edit self, now: Int) -> Strike? {
+  require not @is_finished()
+
+  is_stray = not @ringer.awaits_strike()
+  speed = @bell.step(@ringer.force(@bell))
+  if @ringer.watch(@bell, speed is not none, now, @dues[@blows.size]) is some(blow) {
+    @blows.push(blow)
+  }
+
+  Strike { bell: @number, time: now, speed: try speed, is_stray }
 }
 
 pub fn ring(score: Score, gap: Gap) -> Ringing {
   var stations = List.filled_by(score.weights.size, i => Station.new(score, i + 1, gap))
-  var strikes = List<Strike>(), blows_left = score.weights.size * score.rounds.size, now = 0
-  while blows_left > 0 {
+  var strikes = List<Strike>(), now = 0
+  while not stations.all(station => station.is_finished()) {
     now += 1
-    for i, edit station in stations {
+    for edit station in stations {
       // A bell that has rung its last blow is left standing.
-      due = station.dues.get(station.blows.size) else continue
-
-      strike = station.bell.step(station.ringer.force(station.bell))
-      if strike is some(speed) { strikes.push(Strike { bell: i + 1, time: now, speed }) }
-      if station.ringer.watch(station.bell, strike is not none, now, due) is some(blow) {
-        station.blows.push(blow)
-        blows_left -= 1
-      }
+      if station.is_finished() { continue }
+      if station.step(now) is some(strike) { strikes.push(strike) }
     }
   }
 

@@ -93,3 +93,15 @@ test "at any pace, the blows that are reported are the strikes that were heard" 
     expect blows.map(blow => blow.due + error(blow)) == heard.map(strike => strike.time)
   }
 }
+
+// No score is known to make a stray, so this bell is left to swing while its ringer pauses.
+test "a strike in a pause is sounded, and marked as a stray" {
+  var station = Station.new(score_of([5000, 5000], []), 1, 1000), before = copy station.bell
+  while station.bell.step(fixed(0.4) * Int(station.bell.angle < -2 * tables.one)) is none {
+    before = station.bell
+  }
+
+  station.bell = before
+  strike = station.step(1) else panic("the clapper was about to strike")
+  expect strike.is_stray and station.ringer.struck_at is none
+}
