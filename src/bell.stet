@@ -53,9 +53,7 @@ pub fn newtons(force: Int, weight: Grams) -> F64 {
 // Advances by a millisecond. If the clapper strikes, returns how fast it was going.
 pub inline fn Bell.step(edit self, pull: Int) -> Int? {
   // The bell only sounds as its clapper reaches it.
-  claim if result is not none {
-    @clapper.angle.abs() == lip and @clapper.angle != old @clapper.angle
-  }
+  claim if result is not none { @has_clapper_landed(since: old self) }
 
   // No ringer can push a bell up toward the balance, or move it at all with a slack rope.
   spec coasting = old @speed + times((old self).free_torque(), old @tick)
@@ -81,6 +79,11 @@ pub inline fn Bell.step(edit self, pull: Int) -> Int? {
   @angle += times(@speed, @tick)
   if @angle.abs() > stay { (@angle, @speed) = (@angle.sign() * stay, 0) }
   strike
+}
+
+// Whether the clapper is on the bell, at a side where it wasn't before.
+pub spec fn Bell.has_clapper_landed(self, since: Bell) -> Bool {
+  @clapper.angle.abs() == lip and @clapper.angle != since.clapper.angle
 }
 
 // The torque of gravity and the bearings.

@@ -66,6 +66,7 @@ fn due_times(score: Score, bell: Int, start: Int, gap: Gap) -> List<Int> {
 
 // One bell, and all that belongs to it.
 type Station { number: Int, bell: Bell, ringer: Ringer, dues: List<Int>, blows: List<Blow> = [] }
+  claim @blows.size <= @dues.size and every i, blow in @blows { blow.due == @dues[i] }
 
 fn Station.new(score: Score, number: Int, gap: Gap) -> Station {
   bell = Bell.new(score.weights[number - 1])
@@ -78,9 +79,26 @@ fn Station.new(score: Score, number: Int, gap: Gap) -> Station {
 
 inline fn Station.is_finished(self) -> Bool { @blows.size >= @dues.size }
 
+// The times of its blows so far, including one whose stroke isn't over.
+spec fn Station.struck_times(self) -> [Int] {
+  reported_times(@blows) + if @ringer.struck_at is some(time) { [time] } else { [] }
+}
+
 // Advances by the millisecond that ends at `now`, and returns the strike if there was one.
 inline fn Station.step(edit self, now: Int) -> Strike? {
   require not @is_finished()
+  claim (@number, @dues) == (old @number, old @dues)
+  claim if @is_finished() { @ringer.struck_at is none }
+
+  // There's a strike just when the bell reports one, which is only as its clapper reaches it.
+  claim (result is not none) == (Bell.step returned some(_))
+  claim if result is some(strike) {
+    strike.bell == @number and strike.time == now and @bell.has_clapper_landed(since: old @bell)
+  }
+
+  claim @struck_times()
+    == (old self).struck_times()
+      + if result is some(strike) and not strike.is_stray { [now] } else { [] }
 
   is_stray = not @ringer.awaits_strike()
   speed = @bell.step(@ringer.force(@bell))
@@ -91,12 +109,62 @@ inline fn Station.step(edit self, now: Int) -> Strike? {
   Strike { bell: @number, time: now, speed: try speed, is_stray }
 }
 
+spec fn Ringing.due(self, bell: Int, round: Int) -> Int {
+  require 1 <= bell <= @blows.size and 0 <= round < @blows[bell - 1].size
+
+  @blows[bell - 1][round].due
+}
+
+spec fn strikes_made() -> [Strike] { Station.step.calls.filter_map(call => call.result else none) }
+
+spec fn reported_times(blows: [Blow]) -> [Int] { blows.filter_map(blow => blow.struck) }
+
+spec fn heard_times(strikes: [Strike], bell: Int) -> [Int] {
+  strikes.filter(strike => strike.bell == bell and not strike.is_stray).map(strike => strike.time)
+}
+
 pub fn ring(score: Score, gap: Gap) -> Ringing {
+  // Each bell has one blow in each round, which is due on the beat of its place.
+  spec start = slowest_ms(score, start_time)
+  claim result.gap == gap and result.blows.size == score.weights.size
+  claim every blows in result.blows { blows.size == score.rounds.size }
+  claim every i, round in score.rounds {
+    every place, bell in round { result.due(bell, i) == beat(score, start, gap, i, place) }
+  }
+
+  // So whoever follows the score finds each blow due one gap after the last, even between rounds.
+  claim every i, round in score.rounds {
+    every place in 1..round.size {
+      result.due(round[place], i) == result.due(round[place - 1], i) + gap
+    }
+  }
+
+  claim every i in 1..score.rounds.size {
+    if score.rounds[i - 1].last() is some(last) {
+      result.due(score.rounds[i][0], i) == result.due(last, i - 1) + gap
+    }
+  }
+
+  // Nothing is heard but what a bell's step made, and all of that is heard.
+  claim result.strikes == strikes_made()
+
+  // Apart from strays, the times that are heard from a bell are just those that its blows report.
+  claim every i, blows in result.blows {
+    heard_times(result.strikes, i + 1) == reported_times(blows)
+  }
+
+  claim every strike in result.strikes { 1 <= strike.bell <= score.weights.size }
+  claim every i in 1..result.strikes.size { result.strikes[i - 1].time <= result.strikes[i].time }
+
   var stations = List.filled_by(score.weights.size, i => Station.new(score, i + 1, gap))
   var strikes = List<Strike>(), now = 0
   while not stations.all(station => station.is_finished()) {
+    invariant is_in_step(score, gap, stations, strikes, now) and strikes == strikes_made()
+
     now += 1
     for edit station in stations {
+      invariant is_in_step(score, gap, stations, strikes, now) and strikes == strikes_made()
+
       // A bell that has rung its last blow is left standing.
       if station.is_finished() { continue }
       if station.step(now) is some(strike) { strikes.push(strike) }
@@ -104,4 +172,23 @@ pub fn ring(score: Score, gap: Gap) -> Ringing {
   }
 
   Ringing { gap, blows: stations.map(station => station.blows), strikes }
+}
+
+// What holds between any two steps of a ringing.
+spec fn is_in_step(
+  score: Score,
+  gap: Gap,
+  stations: [Station],
+  strikes: [Strike],
+  now: Int,
+) -> Bool {
+  stations.size == score.weights.size
+    and (every i, station in stations {
+      station.number == i + 1
+        and station.dues == due_times(score, i + 1, slowest_ms(score, start_time), gap)
+        and station.struck_times() == heard_times(strikes, i + 1)
+        and (if station.is_finished() { station.ringer.struck_at is none })
+    })
+    and (every strike in strikes { 1 <= strike.bell <= stations.size and strike.time <= now })
+    and (every i in 1..strikes.size { strikes[i - 1].time <= strikes[i].time })
 }
