@@ -58,16 +58,56 @@ test "any tower rings any changes in order, and evenly" (weights: Weights, chang
   expect_good_ringing(score_of(weights, changes))
 }
 
+// Twelve changes of one kind, which is three times as many as a ringer remembers.
+type Passage = plain | hunting | dodging(u16) | mixed([u16; 12])
+
+fn changes_in(passage: Passage) -> List<u16> {
+  match passage {
+    :plain => List.filled(12, 0)
+    :hunting => plain_hunt(12)
+    :dodging(change) => List.filled(12, change)
+    :mixed(changes) => copy changes[..]
+  }
+}
+
+type SmallTower = Weights where it.size <= 6
+
+test "the ringing stays even from one kind of passage to the next" (
+  weights: SmallTower,
+  passages: [Passage; 4],
+) {
+  set_time_limit(120s)
+  expect_good_ringing(score_of(weights, passages.flat_map(passage => changes_in(passage))))
+}
+
+const extreme_towers: List<Weights> = [
+  [10, 10],
+  [20_000_000, 10],
+  List.filled(16, 10),
+  List.filled(16, 20_000_000),
+  List.filled_by(16, i => 20_000_000 >> i),
+]
+
 test "the most extreme towers ring in order, and evenly" {
   set_time_limit(120s)
-  weights: Weights = each(
-    [10, 10],
-    [20_000_000, 10],
-    List.filled(16, 10),
-    List.filled(16, 20_000_000),
-    List.filled_by(16, i => 20_000_000 >> i),
-  )
+  weights = each(extreme_towers)
   expect_good_ringing(score_of(weights, plain_hunt(2 * weights.size + 8)))
+}
+
+// By then a ringer remembers nothing but plain rounds, and has eased its pull as far as it will.
+test "the first changes after a long stretch of plain rounds are even, at either stroke" {
+  set_time_limit(120s)
+  weights = each(extreme_towers + [eight_bells, [4000, 6000, 9000]])
+  plain = changes_in(:plain)
+  changes = List.filled(each(60, 61), u16(0)) + plain_hunt(2 * weights.size) + plain
+  expect_good_ringing(score_of(weights, changes))
+}
+
+test "the first blow is a handstroke that's due within 6 seconds, and the strokes alternate" {
+  score = score_of(each(extreme_towers), plain_hunt(2))
+  ringing = ring(score, natural_gap(score))
+  expect 0 < ringing.blows[0][0].due <= 6000
+  expect ringing.blows.all(blows => blows.map(blow => blow.stroke) == [:hand, :back, :hand])
 }
 
 test "the striking gets better as the ringers learn" {
@@ -92,6 +132,35 @@ test "at any pace, the blows that are reported are the strikes that were heard" 
     expect blows.size == 8
     expect blows.map(blow => blow.due + error(blow)) == heard.map(strike => strike.time)
   }
+}
+
+// `ring` is proved to report every strike but a stray, so what's left to test is that the bells
+// make no strays and miss no blows.
+fn expect_one_strike_for_each_blow(score: Score, gap: Gap) {
+  ringing = ring(score, gap)
+  expect ringing.strikes.all(strike => not strike.is_stray)
+  expect ringing.strikes.size == score.weights.size * score.rounds.size
+}
+
+test "a tower of any size that's hurried still strikes once for each blow" (
+  weights: Weights,
+  passages: [Passage; 2],
+  haste: u8,
+) {
+  set_time_limit(120s)
+  score = score_of(weights, passages.flat_map(passage => changes_in(passage)))
+  expect_one_strike_for_each_blow(score, 1 + natural_gap(score) * haste / 256)
+}
+
+test "the most extreme towers strike once for each blow, however far they fall behind" {
+  set_time_limit(120s)
+  score = score_of(each(extreme_towers), plain_hunt(40))
+  expect_one_strike_for_each_blow(score, each(1, natural_gap(score) / 2))
+}
+
+test "a bell that's held up for minutes is silent until it's pulled" {
+  set_time_limit(120s)
+  expect_one_strike_for_each_blow(score_of([10, 5000, 20_000_000], plain_hunt(5)), 60_000)
 }
 
 // No score is known to make a stray, so this bell is left to swing while its ringer pauses.
