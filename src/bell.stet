@@ -53,7 +53,7 @@ pub fn newtons(force: Int, weight: Grams) -> F64 {
 // Advances by a millisecond. If the clapper strikes, returns how fast it was going.
 pub inline fn Bell.step(edit self, pull: Int) -> Int? {
   // The bell only sounds as its clapper reaches it.
-  claim if result is not none { @has_clapper_landed(since: old self) }
+  claim if result is some(speed) { speed > 0 and @has_clapper_landed(since: old self) }
 
   // No ringer can push a bell up toward the balance, or move it at all with a slack rope.
   spec coasting = old @speed + times((old self).free_torque(), old @tick)

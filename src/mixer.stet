@@ -1,9 +1,12 @@
 // Mixes a bell's voice into the audio for each strike. Nothing else makes a sound.
+part mixer_proofs
+
 import ./tower { Strike }
 import ./voice { Voice, samples_per_ms }
 
 const gain_bits = 15
 const loudest_sample = 32_000
+const loudest_total = loudest_sample << gain_bits
 
 // The totals for a block of this many samples stay in the processor's nearest cache.
 const block_size = 4096
@@ -18,35 +21,96 @@ pub type Mixer {
   sounds: List<Sound>,
   pub readonly sample_count: Size,  // until the last sound has died away
 }
+  // However the sounds overlap, and even if none cancels another, no total is too loud.
+  claim every at: Int { load(@voices, @sounds, at) <= loudest_total }
+
+// What a sound adds to the total at this position in the audio.
+spec fn share(voices: [Voice], sound: Sound, at: Int) -> Int {
+  voice = voices.get(sound.voice) else return 0
+  (voice.samples.get(at - sound.start) else 0) * sound.gain
+}
+
+spec fn load(voices: [Voice], sounds: [Sound], at: Int) -> Int {
+  sounds.sum(sound => share(voices, sound, at).abs())
+}
 
 // There's a voice for each bell.
 pub fn Mixer.new(take voices: List<Voice>, strikes: [Strike]) -> Mixer {
   require every i in 1..strikes.size { strikes[i - 1].time <= strikes[i].time }
+  require every strike in strikes { 1 <= strike.bell <= voices.size and strike.speed > 0 }
 
   // There's one volume for the whole ringing, which is set so that no sample can clip.
   ceiling = loudest_possible(voices, strikes)
   var sounds = List<Sound>(), sample_count = 0
-  for strike in strikes {
-    gain = i16(strike.speed * (loudest_sample << gain_bits) / ceiling)
+  for i, strike in strikes {
+    invariant sounds.size == i
+      and every j, sound in sounds { is_sound_of(strikes[j], ceiling, sound) }
+
+    gain = i16(strike.speed * loudest_total / ceiling)
     start = strike.time * samples_per_ms
     sounds.push(Sound { start, voice: strike.bell - 1, gain })
     sample_count = max(sample_count, start + voices[strike.bell - 1].samples.size)
+  }
+
+  prove every at: Int { load(voices, sounds, at) <= loudest_total } by {
+    volume_is_safe(voices, strikes, ceiling, sounds, at)
   }
 
   longest_voice = voices.map(voice => voice.samples.size).max() else 0
   Mixer { voices, longest_voice, sounds, sample_count }
 }
 
+// A strike sounds from its own millisecond, in its own bell's voice, and in proportion to its
+// speed.
+spec fn is_sound_of(strike: Strike, ceiling: Int, sound: Sound) -> Bool {
+  sound.start == strike.time * samples_per_ms
+    and sound.voice == strike.bell - 1
+    and ceiling > 0
+    and sound.gain == strike.speed * loudest_total / ceiling
+}
+
 // Returns a limit on the sum of every sounding voice times its strike's speed. The voices' peaks
 // only fall, so their sum is greatest just as some bell strikes.
 fn loudest_possible(voices: [Voice], strikes: [Strike]) -> Int {
+  proved require can_mix(voices, strikes)
+  claim every time: Int { total_level(voices, strikes, time) <= result }
+
   var loudest = 0, sounding = List<Strike>()
-  for latest in strikes {
+  for i, latest in strikes {
+    invariant every time: Int { total_level(voices, strikes[..i], time) <= loudest }
+    invariant every time: Int {
+      if i == 0 or time >= strikes[i - 1].time {
+        total_level(voices, sounding, time) == total_level(voices, strikes[..i], time)
+      }
+    }
+
+    invariant every strike in sounding { strikes[..i].has(strike) }
+
     sounding.push(latest)
+    spec with_faded = sounding
     sounding.retain(strike => latest.time - strike.time < voices[strike.bell - 1].peaks.size)
+    prove every time: Int {
+      if time >= latest.time {
+        total_level(voices, sounding, time) == total_level(voices, with_faded, time)
+      }
+    } by {
+      filter_sum(
+        with_faded,
+        strike => latest.time - strike.time < voices[strike.bell - 1].peaks.size,
+        strike => level(voices, strike, time),
+      )
+    }
+
     total = sounding.sum(
       strike => strike.speed * voices[strike.bell - 1].peaks[latest.time - strike.time]
     )
+    prove total == total_level(voices, sounding, latest.time)
+    prove every time: Int {
+      if time >= latest.time { total_level(voices, sounding, time) <= total }
+    } by {
+      levels_only_fall(voices, sounding, latest.time, time)
+    }
+
     loudest = max(loudest, total)
   }
 

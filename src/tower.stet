@@ -92,8 +92,9 @@ inline fn Station.step(edit self, now: Int) -> Strike? {
 
   // There's a strike just when the bell reports one, which is only as its clapper reaches it.
   claim (result is not none) == (Bell.step returned some(_))
+  claim if result is not none { @bell.has_clapper_landed(since: old @bell) }
   claim if result is some(strike) {
-    strike.bell == @number and strike.time == now and @bell.has_clapper_landed(since: old @bell)
+    strike.bell == @number and strike.time == now and strike.speed > 0
   }
 
   claim @struck_times()
@@ -153,7 +154,11 @@ pub fn ring(score: Score, gap: Gap) -> Ringing {
     heard_times(result.strikes, i + 1) == reported_times(blows)
   }
 
-  claim every strike in result.strikes { 1 <= strike.bell <= score.weights.size }
+  // The mixer needs these.
+  claim every strike in result.strikes {
+    1 <= strike.bell <= score.weights.size and strike.speed > 0
+  }
+
   claim every i in 1..result.strikes.size { result.strikes[i - 1].time <= result.strikes[i].time }
 
   var stations = List.filled_by(score.weights.size, i => Station.new(score, i + 1, gap))
@@ -189,6 +194,8 @@ spec fn is_in_step(
         and station.struck_times() == heard_times(strikes, i + 1)
         and (if station.is_finished() { station.ringer.struck_at is none })
     })
-    and (every strike in strikes { 1 <= strike.bell <= stations.size and strike.time <= now })
+    and (every strike in strikes {
+      1 <= strike.bell <= stations.size and strike.speed > 0 and strike.time <= now
+    })
     and (every i in 1..strikes.size { strikes[i - 1].time <= strikes[i].time })
 }

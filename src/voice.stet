@@ -31,6 +31,11 @@ pub type Voice {
   // For each millisecond, the size of the largest sample from then on.
   pub readonly peaks: List<Int>,
 }
+  claim @peaks.size == @samples.size.ceil_div(samples_per_ms)
+  claim every i, sample in @samples { Int(sample).abs() <= @peaks[i / samples_per_ms] }
+  claim every ms, peak in @peaks {
+    every later in ms..@peaks.size { 0 <= @peaks[later] <= peak }
+  }
 
 // The bells are tuned to a major scale that rises from the heaviest. Of two that weigh the same,
 // the one with the higher number is lower, as it is in a real tower.
@@ -87,8 +92,20 @@ fn add_partial(edit wave: [F64], partial: Partial, hertz: F64) {
 }
 
 pub fn Voice.of(take samples: List<i16>) -> Voice {
+  claim result.samples == old samples
+
   var peaks = List.filled(samples.size.ceil_div(samples_per_ms), 0), peak = 0
   for i, sample in reverse samples {
+    invariant peaks.size == samples.size.ceil_div(samples_per_ms) and peak >= 0
+    invariant every done in i..samples.size {
+      Int(samples[done]).abs() <= peaks[done / samples_per_ms]
+    }
+
+    invariant every ms in 0..peaks.size { 0 <= peaks[ms] <= peak }
+    invariant every ms in i / samples_per_ms..peaks.size {
+      every later in ms..peaks.size { peaks[later] <= peaks[ms] }
+    }
+
     peak = max(peak, Int(sample).abs())
     peaks[i / samples_per_ms] = peak
   }
