@@ -21,6 +21,15 @@ pub type Mixer {
   sounds: List<Sound>,
   pub readonly sample_count: Size,  // until the last sound has died away
 }
+  claim every i, sound in @sounds {
+    every later in i..@sounds.size { sound.start <= @sounds[later].start }
+  }
+  claim every sound in @sounds {
+    sound.voice < @voices.size
+      and @voices[sound.voice].samples.size <= @longest_voice
+      and sound.start + @voices[sound.voice].samples.size <= @sample_count
+  }
+
   // However the sounds overlap, and even if none cancels another, no total is too loud.
   claim every at: Int { load(@voices, @sounds, at) <= loudest_total }
 
@@ -30,14 +39,37 @@ spec fn share(voices: [Voice], sound: Sound, at: Int) -> Int {
   (voice.samples.get(at - sound.start) else 0) * sound.gain
 }
 
+spec fn total(voices: [Voice], sounds: [Sound], at: Int) -> Int {
+  sounds.sum(sound => share(voices, sound, at))
+}
+
 spec fn load(voices: [Voice], sounds: [Sound], at: Int) -> Int {
   sounds.sum(sound => share(voices, sound, at).abs())
+}
+
+// The exact sum of every sound at this position, scaled down to a sample.
+spec fn Mixer.sample(self, at: Int) -> Int {
+  claim result.abs() <= loudest_sample by { partial_total_fits(@voices, @sounds, @sounds.size, at) }
+
+  total(@voices, @sounds, at) >> gain_bits
+}
+
+spec fn sample_in(bytes: [u8], index: Int) -> Int {
+  require 0 <= index and 2 * index + 2 <= bytes.size
+
+  i16.wrap(bytes.load_le16(2 * index))
 }
 
 // There's a voice for each bell.
 pub fn Mixer.new(take voices: List<Voice>, strikes: [Strike]) -> Mixer {
   require every i in 1..strikes.size { strikes[i - 1].time <= strikes[i].time }
   require every strike in strikes { 1 <= strike.bell <= voices.size and strike.speed > 0 }
+
+  // There's one sound for each strike, and no other.
+  claim result.voices == old voices and result.sounds.size == strikes.size
+  claim every i, sound in result.sounds {
+    is_sound_of(strikes[i], loudest_possible(old voices, strikes), sound)
+  }
 
   // There's one volume for the whole ringing, which is set so that no sample can clip.
   ceiling = loudest_possible(voices, strikes)
@@ -101,17 +133,17 @@ fn loudest_possible(voices: [Voice], strikes: [Strike]) -> Int {
       )
     }
 
-    total = sounding.sum(
+    loudness = sounding.sum(
       strike => strike.speed * voices[strike.bell - 1].peaks[latest.time - strike.time]
     )
-    prove total == total_level(voices, sounding, latest.time)
+    prove loudness == total_level(voices, sounding, latest.time)
     prove every time: Int {
-      if time >= latest.time { total_level(voices, sounding, time) <= total }
+      if time >= latest.time { total_level(voices, sounding, time) <= loudness }
     } by {
       levels_only_fall(voices, sounding, latest.time, time)
     }
 
-    loudest = max(loudest, total)
+    loudest = max(loudest, loudness)
   }
 
   loudest
@@ -121,17 +153,39 @@ fn loudest_possible(voices: [Voice], strikes: [Strike]) -> Int {
 pub fn Mixer.render(self, first: Size, edit out: [u8]) {
   require out.size % 2 == 0
 
+  // The audio is the sounds added up and nothing else, and it never clips.
+  claim every i in 0..out.size / 2 { sample_in(out, i) == @sample(first + i) }
+  claim every i in 0..out.size / 2 { sample_in(out, i).abs() <= 32_000 }
+
   out.parallel_chunks(2 * block_size, (at, edit block) => @render_block(first + at / 2, edit block))
 }
 
 simd fn Mixer.render_block(self, first: Size, edit out: [u8]) {
   require out.size <= 2 * block_size
+  claim every i in 0..out.size / 2 { sample_in(out, i) == @sample(first + i) }
 
   var totals = [i32(0); block_size]
   end = first + out.size / 2
   oldest = @sounds.partition_point(sound => sound.start + @longest_voice <= first)
-  for sound in @sounds[oldest..] {
+  prove every sound in @sounds[..oldest] { sound.start + @longest_voice <= first }
+  prove every at in first..end { total(@voices, @sounds[..oldest], at) == 0 }
+  spec var done = oldest
+  for i, sound in @sounds[oldest..] {
+    invariant done == oldest + i
+    invariant every at in first..end { totals[at - first] == total(@voices, @sounds[..done], at) }
+
     if sound.start >= end { break }
+    prove every at in first..end {
+      total(@voices, @sounds[..done + 1], at).abs() <= loudest_total
+    } by {
+      partial_total_fits(@voices, @sounds, done + 1, at)
+    }
+
+    prove every at in first..end {
+      total(@voices, @sounds[..done + 1], at)
+        == total(@voices, @sounds[..done], at) + share(@voices, sound, at)
+    }
+
     samples = @voices[sound.voice].samples[..]
     (from, to) = (max(first, sound.start), min(end, sound.start + samples.size))
     if from < to {
@@ -141,14 +195,24 @@ simd fn Mixer.render_block(self, first: Size, edit out: [u8]) {
         sound.gain,
       )
     }
+
+    spec done += 1
   }
 
+  prove every sound in @sounds[done..] { sound.start >= end }
+  prove every at in first..end { total(@voices, @sounds[done..], at) == 0 }
+  prove every i in 0..out.size / 2 { totals[i] == total(@voices, @sounds, first + i) }
   for i in 0..out.size / 2 { out.store_le16(2 * i, u16.wrap(i16(totals[i] >> gain_bits))) }
 }
 
-// The gains keep every total within `loudest_sample << gain_bits`, so this never really wraps.
+// Callers prove that no sum wraps, so that the loop needn't test for it.
 inline fn add_scaled(edit totals: [i32], samples: [i16], gain: i16) {
   require totals.size == samples.size
+  proved require every i, sample in samples {
+    (totals[i] + Int(sample) * gain).abs() <= loudest_total
+  }
+
+  claim every i, sample in samples { totals[i] == (old totals)[i] + Int(sample) * gain }
 
   for i in 0..totals.size { totals[i] = totals[i] +% i32(samples[i]) * i32(gain) }
 }

@@ -1,4 +1,7 @@
+import ./notation
 import ./tables { one }
+import ./tower
+import ./voice { voices }
 
 // A plain version, in floats. It returns the audio before its volume is set.
 fn plain_mix(voices: [Voice], strikes: [Strike]) -> List<F64> {
@@ -62,6 +65,15 @@ test "bells that strike at once share the volume, and there's silence between st
       + List.filled(100, 31_999)
       + List.filled(332, 0)
       + List.filled(100, 15_999)
+}
+
+// A mixer that turned everything down to silence would never clip either.
+test "every strike is audible, even when the largest bells are all rung at once" {
+  set_time_limit(120s)
+  weights = each(" 20000".repeat(16), " 20000".repeat(15) + " 0.01")
+  score = notation.parse("weights{weights}{"\n1234567890ETABCD".repeat(6)}")
+  mixer = Mixer.new(voices(score.weights), tower.ring(score, 1).strikes)
+  expect mixer.sounds.size == 96 and mixer.sounds.all(sound => sound.gain >= 320)
 }
 
 test "no strikes make no audio" { expect Mixer.new(harsh_voices(), []).samples().is_empty() }

@@ -83,3 +83,15 @@ proof fn share_is_within_level(
     prove size * (sound.gain * ceiling) <= voice.peaks[age] * (strike.speed * loudest_total)
   }
 }
+
+// So the total fits after each sound is added, and not only at the end.
+proof fn partial_total_fits(voices: [Voice], sounds: [Sound], count: Int, at: Int) {
+  require 0 <= count <= sounds.size
+  claim total(voices, sounds[..count], at).abs() <= load(voices, sounds, at)
+
+  prove every n in 0..=count {
+    total(voices, sounds[..n], at).abs() <= load(voices, sounds[..n], at)
+  }
+
+  prove load(voices, sounds[count..], at) >= 0
+}
