@@ -101,8 +101,8 @@ inline fn Station.step(edit self, now: Int) -> Strike? {
     == (old self).struck_times()
       + if result is some(strike) and not strike.is_stray { [now] } else { [] }
 
-  is_stray = not @ringer.awaits_strike()
   speed = @bell.step(@ringer.force(@bell))
+  is_stray = speed is not none and not @ringer.awaits_strike()
   if @ringer.watch(@bell, speed is not none, now, @dues[@blows.size]) is some(blow) {
     @blows.push(blow)
   }
