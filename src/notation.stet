@@ -42,9 +42,22 @@ Mistake is Shown {
 pub fn parse(text: Str) -> Score fails BadScore {
   claim if succeeds { not result.rounds.is_empty() }
 
+  // The first line with words is the weights, and each one after it is a round. None is dropped,
+  // repeated or moved.
+  claim if succeeds {
+    is_read_from(result, text.lines().filter(line => has_words(line)))
+  }
+
   var parsed: Score? = none
-  for index, line in text.lines() {
-    words = line.cut('#').0.words().list()
+  lines = text.lines()
+  for index, line in lines {
+    invariant if parsed is some(so_far) {
+      is_read_from(so_far, lines[..index].filter(each => has_words(each)))
+    } else {
+      lines[..index].filter(each => has_words(each)).is_empty()
+    }
+
+    words = words_in(line)
     if words.is_empty() { continue }
     add_line(edit parsed, words) catch mistake { fail :bad_line(index + 1, mistake) }
   }
@@ -53,6 +66,19 @@ pub fn parse(text: Str) -> Score fails BadScore {
   if whole.rounds.is_empty() { fail :no_rounds }
   whole
 }
+
+spec fn has_words(line: Str) -> Bool { words_in(line) returns _ and not words_in(line).is_empty() }
+
+spec fn is_read_from(score: Score, lines: [Str]) -> Bool {
+  lines.size == score.rounds.size + 1
+    and (every line in lines { has_words(line) })
+    and (parse_weights(words_in(lines[0])) returns weights and weights == score.weights)
+    and every i, round in score.rounds {
+      parse_round(words_in(lines[i + 1])) returns written and written == round
+    }
+}
+
+fn words_in(line: Str) -> List<Str> { line.cut('#').0.words().list() }
 
 fn add_line(edit parsed: Score?, words: [Str]) fails Mistake {
   if edit parsed is some(so_far) {

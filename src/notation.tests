@@ -1,3 +1,5 @@
+import ./helpers { score_of }
+
 test "a score has weights in kilograms, then rounds, and may have comments" {
   parsed = parse("# Three bells\r\n\nweights 0.01 4.5\t20000 # heavy\n123\n  2 1 3\n231")
   expect parsed.weights == [10, 4500, 20_000_000]
@@ -33,4 +35,88 @@ test "damaged text is read or refused, without a panic" (position: u8, damage: T
   text = "weights 4.5 6 8 # kg\n123\n2 1 3\n"
   at = Int(position) % text.size
   _ = parse("{text[..at]}{damage}{text[at + 1..]}") catch _ { return }
+}
+
+type Spelling = symbols | small_symbols | spaced_symbols | numbers
+
+// What may follow a round. The comments look like rounds, and `lines` is how many lines it ends.
+table Ending   | text: Str    | lines: Int {
+  newline      | "\n"         | 1
+  return_first | "\r\n"       | 1
+  indent       | " \t\n  "    | 1
+  comment      | "#12 # 21\n" | 1
+  blank_line   | "\n \r\n"    | 2
+  comment_line | "\n# 2 1\n"  | 2
+}
+
+type Line { change: u16, spelling: Spelling, ending: Ending }
+
+// This doesn't use `symbols`, so that a slip there shows.
+fn symbol_for(bell: Int) -> Text {
+  if bell < 10 { "{bell}" } else { ["0", "E", "T", "A", "B", "C", "D"][bell - 10] }
+}
+
+fn spelled(round: [Int], spelling: Spelling) -> Text {
+  match spelling {
+    :symbols => round.map(bell => symbol_for(bell)).join("")
+    :small_symbols => spelled(round, :symbols).lower_ascii()
+    :spaced_symbols => round.map(bell => symbol_for(bell)).join(" \t")
+    :numbers => round.map(bell => "{bell}").join(" ")
+  }
+}
+
+// Writes a round for each of `lines`, but doesn't end the last.
+fn written(weights: Weights, rounds: [List<Int>], lines: [Line]) -> Text {
+  var text = "weights"
+  for grams in weights { text.add(" {grams / 1000}.{(grams % 1000).zero_pad(3)}") }
+  for i, line in lines {
+    text.add("{line.ending.text}{spelled(rounds[i], line.spelling)}")
+  }
+
+  text
+}
+
+type Lines = List<Line> where not it.is_empty()
+
+// The first round is a change away from the bells' own order, and many rounds repeat the last.
+fn rounds_for(weights: Weights, lines: Lines) -> List<List<Int>> {
+  copy score_of(weights, lines.map(line => line.change)).rounds[1..]
+}
+
+test "a score is read as it was written, however it's laid out" (
+  weights: Weights,
+  lines: Lines,
+  last: Ending?,
+) {
+  rounds = rounds_for(weights, lines)
+  parsed = parse("{written(weights, rounds, lines)}{last?.text else ""}")
+  expect parsed.weights == weights and parsed.rounds == rounds
+}
+
+type Slip = left_out | doubled | extra | jumped
+
+test "a slip in any round is refused on its own line, and never skipped or put right" (
+  weights: Weights,
+  lines: Lines,
+  slip: Slip,
+  position: (u8, u8),
+) {
+  var rounds = rounds_for(weights, lines)
+  (at, place) = (Int(position.0) % rounds.size, Int(position.1) % weights.size)
+  next = (place + 1) % weights.size
+  match slip {
+    :left_out => _ = rounds[at].remove(place)
+    :doubled => rounds[at][place] = rounds[at][next]
+    :extra => rounds[at].insert(place, rounds[at][next])
+    :jumped => {
+      // A jump needs a round before it, and two places to cross.
+      if at == 0 or weights.size == 2 { return }
+      rounds[at] = rounds[at - 1]
+      rounds[at].swap(place % (weights.size - 2), place % (weights.size - 2) + 2)
+    }
+  }
+
+  line_number = 1 + lines[..at + 1].sum(line => line.ending.lines)
+  expect parse(written(weights, rounds, lines)) fails :bad_line(number, :bad_round(_))
+    and number == line_number
 }

@@ -1,22 +1,5 @@
+import ./helpers { score_of }
 import ./score { Grams, Weights }
-
-// Each number picks the pairs that swap in one change, with a bit for each.
-fn score_of(weights: Weights, changes: [u16]) -> Score {
-  var score = Score.new(weights), round = List.filled_by(weights.size, i => i + 1)
-  score.add_round(round)
-  for change in changes {
-    var place = 0
-    while place + 1 < round.size {
-      is_swap = (change >> place) & 1 == 1
-      if is_swap { round.swap(place, place + 1) }
-      place += if is_swap { 2 } else { 1 }
-    }
-
-    score.add_round(round)
-  }
-
-  score
-}
 
 fn plain_hunt(changes: Size) -> List<u16> {
   List.filled_by(changes, i => if i % 2 == 0 { 0x5555 } else { 0xaaaa })
