@@ -1,5 +1,8 @@
 // These tests run the real main on a simulated machine.
+import math { tau }
 import server/scenarios { CommandResult, read_file, read_file_bytes, run_command, start_command }
+import ./helpers { score_of }
+import ./score { Grams }
 
 const three_bells = "weights 4 6 9\n123\n213\n"
 
@@ -96,6 +99,96 @@ test "every sound in the audio begins with a blow in the errors file" with scena
     }
 
     expect blows.size == 9 and onsets == blows
+  })
+}
+
+// A line of the errors file.
+data Row { round: Int, place: Int, bell: Int, due: Int, struck: Int, error: Int }
+
+// Rings a score, and returns the rows of its errors and the samples of its audio.
+fn ring_to_files(text: Str) -> (List<Row>, List<Int>) {
+  expect run_command("--audio a.wav --errors e.csv", input: text).exit_code == 0
+  rows = (read_file("e.csv") else panic("there are no errors")).lines()[1..].map(line => {
+    [round, place, bell, _, due, struck, error] =
+      line.split(',').filter_map(cell => cell.to_int()) else panic("the bell was silent")
+    Row { round, place, bell, due, struck, error }
+  })
+
+  audio = read_file_bytes("a.wav") else panic("there's no audio")
+  (rows, List.filled_by((audio.size - 44) / 2, i => Int(i16.wrap(audio.load_le16(44 + 2 * i)))))
+}
+
+// How much of a pitch there is in these samples.
+fn strength(samples: [Int], hertz: F64) -> F64 {
+  var x = 0.0, y = 0.0
+  for i, sample in samples {
+    angle = tau * hertz * F64(i) / 48_000.0
+    x += F64(sample) * angle.cos()
+    y += F64(sample) * angle.sin()
+  }
+
+  x.hypot(y)
+}
+
+test "each blow in the errors file sounds at the pitch of the bell that it names" with scenarios {
+  with_tool(() => {
+    // The weights are out of order, and the pitches are worked by hand: 700 Hz for 500 kg is
+    // 1,758 Hz for 5 kg, and the others are 2, 4 and 5 semitones higher.
+    (rows, samples) = ring_to_files("weights 3 5 2 4\n1234\n2143\n2413\n4231\n4321\n")
+    pitches = [2215.3, 1758.3, 2347.1, 1973.6]
+    expect rows.size == 20
+    for row in rows {
+      opening = samples[48 * row.struck..][..48 * 50]
+      expect pitches.find_max_by(hertz => strength(opening, hertz)) == row.bell - 1
+    }
+  })
+}
+
+// Adds up the voices of the bells that the rows name, each from its row's time. The errors don't
+// say how hard a bell was struck, so that's fitted to its first 100 ms, when no other bell strikes.
+fn audio_from(rows: [Row], voices: [voice.Voice], heard: [Int]) -> List<Int> {
+  var totals = List<Int>()
+  for row in rows {
+    (sound, start) = (voices[row.bell - 1].samples[..], 48 * row.struck)
+    totals.grow_to(start + sound.size, 0)
+    var overlap = 0.0, power = 0.0
+    for i, sample in sound[..4800] {
+      overlap += F64(heard[start + i] * 32768 - totals[start + i]) * F64(sample)
+      power += F64(sample) * F64(sample)
+    }
+
+    gain = (overlap / power).round().to_int() else panic("a voice isn't silent")
+    expect gain > 3200
+    for i, sample in sound { totals[start + i] += gain * sample }
+  }
+
+  totals.map(total => total >> 15)
+}
+
+// Heavier bells sound for longer, which is slow to test.
+type LightBell = Grams where it <= 5000
+type LightTower = List<LightBell> where 2 <= it.size <= 5
+
+test "the errors follow the score, and the audio is their blows and nothing else" (
+  weights: LightTower,
+  changes: [u16; 3],
+) with scenarios {
+  set_time_limit(120s)
+  score = score_of(weights.map(grams => grams), changes)
+  text = "weights {weights.map(grams => "{grams / 1000}.{(grams % 1000).zero_pad(3)}").join(" ")}\n"
+    + score.rounds.map(round => round.map(bell => "{bell}").join(" ")).join("\n")
+  with_tool(() => {
+    (rows, samples) = ring_to_files(text)
+    expect rows.map(row => row.bell) == score.rounds.flat_map(round => round)
+    for i, row in rows {
+      expect (row.round, row.place) == (i / weights.size + 1, i % weights.size + 1)
+      expect row.due == rows[0].due + i * tower.natural_gap(score)
+      expect row.error == row.struck - row.due
+    }
+
+    expected = audio_from(rows, voice.voices(score.weights), samples)
+    expect samples.size == expected.size
+    expect every i, sample in samples { sample == expected[i] }
   })
 }
 
