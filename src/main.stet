@@ -25,11 +25,13 @@ Options is cli.Cli {
 type Failure = bad_score(Text) | read_failed(Text) | same_file | write_failed(Text)
 
 fn run(options: Options) fails Failure {
-  input = io.reader_or_stdin(options.score?.path()).read_all() catch e { fail :read_failed("{e}") }
+  (input, redirected) = read_score(options.score) catch e { fail :read_failed("{e}") }
   score = notation.parse(input.utf8_lossy()) catch e { fail :bad_score("{e}") }
   check_distinct(options.audio, options.score)
   check_distinct(options.errors, options.score)
   check_distinct(options.errors, options.audio)
+  check_not_redirected(options.audio, redirected)
+  check_not_redirected(options.errors, redirected)
 
   ringing = tower.ring(score, options.gap else tower.natural_gap(score))
   if options.errors is some(file) { save_errors(file, score, ringing) }
@@ -39,6 +41,19 @@ fn run(options: Options) fails Failure {
   if options.audio is some(file) { save_audio(file, score, ringing) }
 
   io.with_stdout(add => add(report.summary(score, ringing))) catch e { fail :write_failed("{e}") }
+}
+
+// Returns the score's text. After `< file`, it also returns which file that was.
+fn read_score(named: cli.File?) -> (List<u8>, io.Stat?) {
+  if named is none and io.open_stdin() is some(file) { return (file.read_all(), file.stat()) }
+  (io.reader_or_stdin(named?.path()).read_all(), none)
+}
+
+// Keeps an output from replacing a score that came through standard input, and so has no name.
+fn check_not_redirected(output: cli.File?, redirected: io.Stat?) fails Failure {
+  (some(file), some(input)) = (output, redirected) else return
+  existing = io.stat(file.path()) catch e { fail :write_failed("{e}") }
+  if existing is some(stat) and stat.is_same_file(input) { fail :same_file }
 }
 
 // Keeps an output from replacing another of the run's files.

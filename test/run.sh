@@ -22,6 +22,23 @@ printf 'weights 4 6 9\n123\n213\n' > score
 expect_exit 0 "$PROGRAM" score
 expect_text out '2 rounds on 3 bells'
 
+# An output can't replace the score under any name, even if the score comes through standard input.
+cp score original
+ln -s score link
+for option in --errors --audio; do
+  for name in score link; do
+    expect_exit 2 "$PROGRAM" score "$option" "$name"
+    expect_exit 2 "$PROGRAM" "$option" "$name" < score
+    expect_text err 'need a file of their own'
+    cmp score original
+  done
+done
+
+# It can replace any other file.
+cp score other
+expect_exit 0 "$PROGRAM" --errors other --audio new.wav < score
+expect_text other 'round,place,bell'
+
 echo 321 >> score
 expect_exit 1 "$PROGRAM" score
 expect_text err "line 4: bell 3 can't move"
