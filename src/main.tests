@@ -200,6 +200,23 @@ test "the audio never replaces the score or the errors" with scenarios {
   })
 }
 
+test "an output is written whole or not at all, whatever fails" with scenarios {
+  set_time_limit(120s)
+  with_tool(() => {
+    scenarios.write_file("small", "weights 0.01 0.01\n12\n")
+    scenarios.write_file("out", "an earlier run's output")
+    scenarios.check_all_or_nothing("small {each("--errors", "--audio")} out")
+  })
+}
+
+test "the errors are kept if the audio can't be written" with scenarios {
+  with_tool(() => {
+    expect run_command("score --errors alone.csv").exit_code == 0
+    expect run_command("score --audio nowhere/a.wav --errors e.csv").exit_code == 3
+    expect read_file("e.csv") is some(kept) and read_file("alone.csv") == kept
+  })
+}
+
 test "a refused score writes nothing" with scenarios {
   with_tool(() => {
     expect run_command("--audio a.wav --errors e.csv", input: "{three_bells}321").exit_code == 1
