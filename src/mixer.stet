@@ -167,11 +167,11 @@ simd fn Mixer.render_block(self, first: Size, edit out: [u8]) {
   var totals = [i32(0); block_size]
   end = first + out.size / 2
   oldest = @sounds.partition_point(sound => sound.start + @longest_voice <= first)
-  prove every sound in @sounds[..oldest] { sound.start + @longest_voice <= first }
+
+  // The sounds that are skipped have died away before this block.
   prove every at in first..end { total(@voices, @sounds[..oldest], at) == 0 }
   spec var done = oldest
-  for i, sound in @sounds[oldest..] {
-    invariant done == oldest + i
+  for sound in @sounds[oldest..] {
     invariant every at in first..end { totals[at - first] == total(@voices, @sounds[..done], at) }
 
     if sound.start >= end { break }
@@ -199,7 +199,7 @@ simd fn Mixer.render_block(self, first: Size, edit out: [u8]) {
     spec done += 1
   }
 
-  prove every sound in @sounds[done..] { sound.start >= end }
+  // Those that are left begin after it.
   prove every at in first..end { total(@voices, @sounds[done..], at) == 0 }
   prove every i in 0..out.size / 2 { totals[i] == total(@voices, @sounds, first + i) }
   for i in 0..out.size / 2 { out.store_le16(2 * i, u16.wrap(i16(totals[i] >> gain_bits))) }

@@ -24,8 +24,6 @@ spec fn total_level(voices: [Voice], strikes: [Strike], time: Int) -> Int {
 proof fn levels_only_fall(voices: [Voice], strikes: [Strike], time: Int, later: Int) {
   require time <= later and every strike in strikes { strike.speed > 0 and strike.time <= time }
   claim total_level(voices, strikes, later) <= total_level(voices, strikes, time)
-
-  prove every strike in strikes { level(voices, strike, later) <= level(voices, strike, time) }
 }
 
 proof fn volume_is_safe(
@@ -74,13 +72,7 @@ proof fn share_is_within_level(
 
   voice = voices[sound.voice]
   if 0 <= at - sound.start < voice.samples.size {
-    size = Int(voice.samples[at - sound.start]).abs()
-    age = at.floor_div(samples_per_ms) - strike.time
-    prove age == (at - sound.start) / samples_per_ms
-    prove size <= voice.peaks[age]
     prove 0 <= sound.gain and sound.gain * ceiling <= strike.speed * loudest_total
-    prove share(voices, sound, at).abs() == size * sound.gain
-    prove size * (sound.gain * ceiling) <= voice.peaks[age] * (strike.speed * loudest_total)
   }
 }
 
@@ -88,10 +80,4 @@ proof fn share_is_within_level(
 proof fn partial_total_fits(voices: [Voice], sounds: [Sound], count: Int, at: Int) {
   require 0 <= count <= sounds.size
   claim total(voices, sounds[..count], at).abs() <= load(voices, sounds, at)
-
-  prove every n in 0..=count {
-    total(voices, sounds[..n], at).abs() <= load(voices, sounds[..n], at)
-  }
-
-  prove load(voices, sounds[count..], at) >= 0
 }

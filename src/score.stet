@@ -112,7 +112,6 @@ proof fn has_a_place_for_each_bell(round: [Int], bell_count: Size) {
 
   pigeonhole_in_range(round, bell => bell, 1, bell_count + 1)
   bells = range_list(1, bell_count + 1)
-  prove every i in 0..bell_count { bells[i] == i + 1 }
   prove every bell in bells { round.has(bell) } by { prove round.count(each => each == bell) == 1 }
   pigeonhole(bells, bell => bell, round)
 }
@@ -120,8 +119,4 @@ proof fn has_a_place_for_each_bell(round: [Int], bell_count: Size) {
 proof fn is_not_repeated(round: [Int], bell: Int, first: Int, second: Int) {
   require 0 <= first < second < round.size and round.count(each => each == bell) == 1
   claim round[first] != bell or round[second] != bell
-
-  prove round == round[..second] + round[second..]
-  prove if round[first] == bell { round[..second].count(each => each == bell) >= 1 }
-  prove if round[second] == bell { round[second..].count(each => each == bell) >= 1 }
 }

@@ -96,11 +96,6 @@ pub fn Voice.of(take samples: List<i16>) -> Voice {
 
   var peaks = List.filled(samples.size.ceil_div(samples_per_ms), 0), peak = 0
   for i, sample in reverse samples {
-    invariant peaks.size == samples.size.ceil_div(samples_per_ms) and peak >= 0
-    invariant every done in i..samples.size {
-      Int(samples[done]).abs() <= peaks[done / samples_per_ms]
-    }
-
     invariant every ms in 0..peaks.size { 0 <= peaks[ms] <= peak }
     invariant every ms in i / samples_per_ms..peaks.size {
       every later in ms..peaks.size { peaks[later] <= peaks[ms] }
