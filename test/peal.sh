@@ -37,6 +37,11 @@ wait
 grep -q '^5,041 rounds on 16 bells, with 180 ms between blows$' summary
 expect_good_striking 5041 2
 
+# The errors name the score's bells, in its order, and have them due 180 ms apart.
+awk 'NR > 1 { for (i = 1; i <= NF; i++) print NR - 1 "," i "," $i }' peal > wanted
+tail -n +2 errors.csv | cut -d, -f1-3 | cmp - wanted
+awk -F, 'NR > 2 && ($7 != due + 180 || $9 != $8 - $7) { print; exit 1 } { due = $7 }' errors.csv
+
 # The audio runs on past the last blow, but by no more than the 7 seconds that the tenor sounds for.
 last_blow=$(tail -n 1 errors.csv | cut -d, -f8)
 audio_ms=$(( ($(cat audio_size) - 44) / 96 ))
