@@ -32,4 +32,5 @@
 - The bells are tuned to a major scale in order of weight, whatever their numbers.
 - An output can't be the score's file or the other output's. Each is written whole or not at all,
   and the errors come first, so they're kept if the audio then fails.
-- That covers a score that comes by `< FILE`, but its file can't be known through a pipe or `<>`.
+- A score that comes by `< FILE` is kept from being replaced too. One that comes through a pipe or
+  by `<> FILE` isn't, since its file can't be known.
