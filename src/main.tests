@@ -55,6 +55,14 @@ test "the pace can be set, and one that's too quick for the bells is reported" w
   })
 }
 
+test "no round counts as in order while a bell is rounds behind the others" with scenarios {
+  with_tool(() => {
+    // This is heard as 12 112 112 112…, since the light bell keeps time and the heavy one can't.
+    score = "weights 1 1000\n" + "12\n21\n".repeat(10)
+    expect run_command("--gap 400", input: score).stdout.contains("19 rounds didn't sound")
+  })
+}
+
 test "the errors are written to a file, but never over the score" with scenarios {
   with_tool(() => {
     expect run_command("score --errors e.csv") == CommandResult { stdout: three_bells_summary }
