@@ -1,4 +1,6 @@
+import ./helpers { score_of }
 import ./notation
+import ./score { Weights }
 import ./tables { one }
 import ./tower { Strike }
 
@@ -45,6 +47,57 @@ test "a round is spoiled by a silent bell, a clash or a bell out of turn" {
   expect spoiled_rounds(two_bells(), ringing_with([0, none, 0], [0, 0, 0])) == 1
   expect spoiled_rounds(two_bells(), ringing_with([100, 0, 0], [0, 0, 0])) == 1
   expect spoiled_rounds(two_bells(), ringing_with([0, 0, 0], [0, 150, 150])) == 2
+}
+
+data Heard { time: Int, round: Int, bell: Int }
+
+// A listener follows the score, and ticks off a round if the strikes so far are those of the rounds
+// before it, and the next ones are its own, in order and each at a moment to itself.
+fn rounds_ticked_off(score: Score, ringing: Ringing) -> Int {
+  var heard = List<Heard>()
+  for i, blows in ringing.blows {
+    for round, blow in blows {
+      if blow.struck is some(time) { heard.push(Heard { time, round, bell: i + 1 }) }
+    }
+  }
+
+  heard.sort_by(strike => strike.time)
+  var count = 0
+  for i, round in score.rounds {
+    start = heard.count(strike => strike.round < i)
+    next = heard[start..].first_items(round.size)
+    is_right = heard[..start].all(strike => strike.round < i)
+      and next.map(strike => (strike.round, strike.bell)) == round.map(bell => (i, bell))
+      and next.all(strike => heard.count(other => other.time == strike.time) == 1)
+    if is_right { count += 1 }
+  }
+
+  count
+}
+
+type FewWeights = Weights where it.size <= 4
+type Miss = Int where -24 <= it <= 24
+type Misses = List<(u8, Miss?)> where it.size <= 4
+
+// Blows are due 2 ms apart, so a miss may be harmless, make a clash or cross several rounds.
+test "the spoiled rounds are those that a listener wouldn't tick off" (
+  weights: FewWeights,
+  changes: [u16; 5],
+  misses: Misses,
+) {
+  score = score_of(weights, changes)
+  var blows = List.filled_by(weights.size, i => List.filled_by(6, round => {
+    due = 100 + 2 * (round * weights.size + score.place(round, i + 1))
+    Blow { stroke: Stroke.all[round % 2], due, struck: due, pull: one, pause: 1 }
+  }))
+
+  for (at, miss) in misses {
+    edit blow = blows[Int(at) % weights.size][Int(at) / weights.size % 6]
+    blow.struck = miss.map(ms => blow.due + ms)
+  }
+
+  ringing = Ringing { gap: 2, blows, strikes: [] }
+  expect spoiled_rounds(score, ringing) == 6 - rounds_ticked_off(score, ringing)
 }
 
 test "the errors have a line for each blow, and a silent one has no time" {
