@@ -23,6 +23,8 @@
 - The tower's own gap is never under 180 ms, however light its bells are.
 - A gap that's too short for the bells isn't refused. They fall behind, the summary counts the rounds
   that didn't sound in order, and the exit code is 0.
+- A round sounds in order if none of its bells is silent, and each strikes after every blow that was
+  due before it and before every blow that was due after it, in any round.
 - The bells start mouth up, and the first round is at handstroke. Times count from then, so the audio
   opens with a silence of up to 6 seconds, and a blow's pause in the first round includes that wait.
 - A clapper that only settles against its bell, at under about 40% of a normal strike's speed, makes

@@ -65,25 +65,32 @@ fn milliseconds(value: F64?, places: Int) -> Text {
   if value is some(ms) { "{ms.to_fixed(places)} ms" } else { "-" }
 }
 
-// Counts the rounds in which a bell was silent, or didn't strike after the one that it should
-// follow.
+// Counts the rounds in which a bell was silent or out of turn.
 fn spoiled_rounds(score: Score, ringing: Ringing) -> Int {
-  var count = 0, previous = 0
+  var times = List<Int?>()
   for i, round in score.rounds {
-    var is_spoiled = false
-    for bell in round {
-      if ringing.blows[bell - 1][i].struck is some(time) {
-        if time <= previous { is_spoiled = true }
-        previous = time
-      } else {
-        is_spoiled = true
-      }
-    }
-
-    if is_spoiled { count += 1 }
+    for bell in round { times.push(ringing.blows[bell - 1][i].struck) }
   }
 
-  count
+  struck_in_turn(times).chunks(score.weights.size).list().count(round => round.has(false))
+}
+
+// Takes the blows' times in the order that they were due. A blow is in turn if it was heard after
+// all those before it and before all those after it, since a bell may be whole rounds behind.
+fn struck_in_turn(times: [Int?]) -> List<Bool> {
+  var in_turn = times.map(time => time is not none)
+  var latest = Int.min_value(), earliest = Int.max_value()
+  for i, struck in times {
+    time = struck else continue
+    if time > latest { latest = time } else { in_turn[i] = false }
+  }
+
+  for i, struck in reverse times {
+    time = struck else continue
+    if time < earliest { earliest = time } else { in_turn[i] = false }
+  }
+
+  in_turn
 }
 
 // Writes a line of CSV for each blow, in the order that they were due.
