@@ -39,6 +39,10 @@ cp score other
 expect_exit 0 "$PROGRAM" --errors other --audio new.wav < score
 expect_text other 'round,place,bell'
 
+# Errors that go to standard output are just what a file would have.
+expect_exit 0 "$PROGRAM" score --errors /dev/stdout
+cmp out other
+
 echo 321 >> score
 expect_exit 1 "$PROGRAM" score
 expect_text err "line 4: bell 3 can't move"
