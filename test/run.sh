@@ -43,6 +43,40 @@ expect_text other 'round,place,bell'
 expect_exit 0 "$PROGRAM" score --errors /dev/stdout
 cmp out other
 
+# Wherever an output goes, it's just what a file of its own would have, and the summary goes to the
+# first standard stream that's free.
+"$PROGRAM" score > summary
+ln -s /dev/stdout to_stdout
+for option in --errors --audio; do
+  "$PROGRAM" score "$option" wanted > /dev/null
+  for name in /dev/stdout /dev/fd/1 to_stdout out; do
+    expect_exit 0 "$PROGRAM" score "$option" "$name"
+    cmp out wanted
+    cmp err summary
+  done
+
+  for name in /dev/stderr /dev/fd/2 err; do
+    expect_exit 0 "$PROGRAM" score "$option" "$name"
+    cmp out summary
+    cmp err wanted
+  done
+
+  "$PROGRAM" score "$option" /dev/stdout 2> err | cmp - wanted
+  cmp err summary
+
+  # No stream is free here.
+  "$PROGRAM" score "$option" /dev/stdout 2>&1 | cmp - wanted
+  "$PROGRAM" score "$option" /dev/stderr 2>&1 | cmp - wanted
+
+  # A device keeps nothing that the summary could spoil.
+  "$PROGRAM" score "$option" /dev/null > /dev/null 2> err
+  cmp err /dev/null
+done
+
+expect_exit 0 "$PROGRAM" score --audio /dev/stdout --errors /dev/stderr
+cmp out new.wav
+cmp err other
+
 echo 321 >> score
 expect_exit 1 "$PROGRAM" score
 expect_text err "line 4: bell 3 can't move"
