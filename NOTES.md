@@ -34,5 +34,7 @@
 - The bells are tuned to a major scale in order of weight, whatever their numbers.
 - An output can't be the score's file or the other output's. Each is written whole or not at all,
   and the errors come first, so they're kept if the audio then fails.
+- The summary never joins an output. If outputs take both standard output and standard error, it's
+  left out. A terminal or another device is shared, though.
 - A score that comes by `< FILE` is kept from being replaced too. One that comes through a pipe or
   by `<> FILE` isn't, since its file can't be known.

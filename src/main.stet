@@ -23,6 +23,7 @@ Options is cli.Cli {
 }
 
 type Failure = bad_score(Text) | read_failed(Text) | same_file | write_failed(Text)
+type Stream = stdout | stderr
 
 fn run(options: Options) fails Failure {
   (input, redirected) = read_score(options.score) catch e { fail :read_failed("{e}") }
@@ -33,6 +34,9 @@ fn run(options: Options) fails Failure {
   check_not_redirected(options.audio, redirected)
   check_not_redirected(options.errors, redirected)
 
+  // Saving an output may replace a stream's file, so this has to be asked first.
+  free_stream = first_free_stream(options) catch e { fail :write_failed("{e}") }
+
   ringing = tower.ring(score, options.gap else tower.natural_gap(score))
   if options.errors is some(file) { save_errors(file, score, ringing) }
 
@@ -40,7 +44,7 @@ fn run(options: Options) fails Failure {
   check_distinct(options.errors, options.audio)
   if options.audio is some(file) { save_audio(file, score, ringing) }
 
-  io.with_stdout(add => add(report.summary(score, ringing))) catch e { fail :write_failed("{e}") }
+  if free_stream is some(stream) { print_summary(stream, report.summary(score, ringing)) }
 }
 
 // Returns the score's text. After `< file`, it also returns which file that was.
@@ -61,6 +65,28 @@ fn check_distinct(first: cli.File?, second: cli.File?) fails Failure {
   (some(a), some(b)) = (first, second) else return
   is_same = io.is_same_file(a.path(), b.path()) catch e { fail :write_failed("{e}") }
   if is_same { fail :same_file }
+}
+
+// Finds a place for the summary where it won't become part of an output.
+fn first_free_stream(options: Options) -> Stream? {
+  outputs = [options.errors, options.audio]
+  if not outputs.any(output => is_sent_to(output, "/dev/stdout")) { return :stdout }
+  if not outputs.any(output => is_sent_to(output, "/dev/stderr")) { return :stderr }
+  none
+}
+
+// A device, such as a terminal, keeps nothing, so it can be shared.
+fn is_sent_to(output: cli.File?, stream: Path) -> Bool {
+  file = output else return false
+  stat = io.stat(file.path()) else return false
+  stat.kind is not :char_device and io.is_same_file(file.path(), stream)
+}
+
+fn print_summary(stream: Stream, summary: Str) fails Failure {
+  match stream {
+    :stdout => io.with_stdout(add => add(summary)) catch e { fail :write_failed("{e}") }
+    :stderr => io.print_error(summary.trim_suffix("\n"))
+  }
 }
 
 fn save_errors(file: cli.File, score: Score, ringing: Ringing) fails Failure {
