@@ -34,6 +34,9 @@ for option in --errors --audio; do
   done
 done
 
+expect_exit 2 "$PROGRAM" --errors score <> score
+cmp score original
+
 # It can replace any other file.
 cp score other
 expect_exit 0 "$PROGRAM" --errors other --audio new.wav < score
