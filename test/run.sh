@@ -18,24 +18,36 @@ expect_text() {
   grep -qF -- "$2" "$1" || { echo "expected '$2' in $1, but got: $(cat "$1")"; exit 1; }
 }
 
-printf 'weights 4 6 9\n123\n213\n' > score
+printf '# Three bells\nweights 4 6 9\n123\n213\n' > score
 expect_exit 0 "$PROGRAM" score
 expect_text out '2 rounds on 3 bells'
 
-# An output can't replace the score under any name, even if the score comes through standard input.
+# Each of these gives the program the file `score` in another way.
+by_name() { "$PROGRAM" score "$@"; }
+by_stream_name() { "$PROGRAM" /dev/stdin "$@" < score; }
+by_descriptor() { "$PROGRAM" /dev/fd/3 "$@" 3< score; }
+redirected() { "$PROGRAM" "$@" < score; }
+partly_read() { { read -r _; "$PROGRAM" "$@"; } < score; }
+open_for_writing() { "$PROGRAM" "$@" <> score; }
+
+# An output can't replace the score under any name, however the score is given.
 cp score original
 ln -s score link
-for option in --errors --audio; do
-  for name in score link; do
-    expect_exit 2 "$PROGRAM" score "$option" "$name"
-    expect_exit 2 "$PROGRAM" "$option" "$name" < score
-    expect_text err 'need a file of their own'
-    cmp score original
+ln score hard_link
+for way in by_name by_stream_name by_descriptor redirected partly_read open_for_writing; do
+  for option in --errors --audio; do
+    for name in score link hard_link; do
+      expect_exit 2 "$way" "$option" "$name"
+      expect_text err 'need a file of their own'
+      cmp score original
+    done
+
+    expect_exit 0 "$way" "$option" other
   done
 done
 
-expect_exit 2 "$PROGRAM" --errors score <> score
-cmp score original
+# Nor can it go into the score's own pipe, where nobody would read it.
+cat score | expect_exit 2 timeout 20 "$PROGRAM" --audio /dev/stdin
 
 # It can replace any other file.
 cp score other
@@ -82,7 +94,7 @@ cmp err other
 
 echo 321 >> score
 expect_exit 1 "$PROGRAM" score
-expect_text err "line 4: bell 3 can't move"
+expect_text err "line 5: bell 3 can't move"
 
 expect_exit 2 "$PROGRAM" missing
 expect_text err 'no such file or folder'
