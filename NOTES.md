@@ -36,5 +36,5 @@
   and the errors come first, so they're kept if the audio then fails.
 - The summary never joins an output. If outputs take both standard output and standard error, it's
   left out. A terminal or another device is shared, though.
-- A score that comes by `< FILE` is kept from being replaced too. One that comes through a pipe or
-  by `<> FILE` isn't, since its file can't be known.
+- A score that's redirected from a file is kept from being replaced too, but not one that another
+  program pipes in.

@@ -47,10 +47,14 @@ fn run(options: Options) fails Failure {
   if free_stream is some(stream) { print_summary(stream, report.summary(score, ringing)) }
 }
 
-// Returns the score's text. After `< file`, it also returns which file that was.
+// Returns the score's text. If it came through standard input, it also returns what that leads to.
 fn read_score(named: cli.File?) -> (List<u8>, io.Stat?) {
-  if named is none and io.open_stdin() is some(file) { return (file.read_all(), file.stat()) }
-  (io.reader_or_stdin(named?.path()).read_all(), none)
+  if named is some(file) { return (io.reader(file.path()).read_all(), none) }
+  if io.open_stdin() is some(file) { return (file.read_all(), file.stat()) }
+
+  // A terminal or a socket goes both ways, so an output may share it.
+  source = io.stat("/dev/stdin")
+  (io.read_stdin(), if source?.kind is some(:file | :pipe) { source } else { none })
 }
 
 // Keeps an output from replacing a score that came through standard input, and so has no name.
