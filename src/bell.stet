@@ -52,14 +52,25 @@ pub fn newtons(force: Int, weight: Grams) -> F64 {
 
 // Advances by a millisecond. If the clapper strikes, returns how fast it was going.
 pub inline fn Bell.step(edit self, pull: Int) -> Int? {
-  // The bell only sounds as its clapper reaches it.
+  // The bell only sounds as its clapper reaches it, and does whenever that strikes.
   claim if result is some(speed) { speed > 0 and @has_clapper_landed(since: old self) }
+  claim (result is not none) == (Clapper.step returned some(_))
 
   // No ringer can push a bell up toward the balance, or move it at all with a slack rope.
   spec coasting = old @speed + times((old self).free_torque(), old @tick)
   claim if old @angle >= half_turn / 2 { @speed <= coasting or @is_on_stay() }
   claim if old @angle <= -half_turn / 2 { @speed >= coasting or @is_on_stay() }
   claim if old @rope.stretch <= 0 { @speed == coasting or @is_on_stay() }
+
+  // The same goes for where the bell ends up, even if the stay stops it.
+  spec coasted = (old @angle + times(coasting, old @tick)).clamp(-stay, stay)
+  claim if old @angle >= half_turn / 2 { @angle <= coasted }
+  claim if old @angle <= -half_turn / 2 { @angle >= coasted }
+  claim if old @rope.stretch <= 0 { @angle == coasted }
+
+  // At any height, the rope can only turn the bell the way that it's pulling.
+  claim if leverage(old @angle) >= 0 { @angle >= coasted }
+  claim if leverage(old @angle) <= 0 { @angle <= coasted }
 
   arm = leverage(@angle)
   tension = @rope.step(pull, times(arm, @speed), @tick)
