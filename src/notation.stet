@@ -48,6 +48,12 @@ pub fn parse(text: Str) -> Score fails BadScore {
     is_read_from(result, text.lines().filter(line => has_words(line)))
   }
 
+  // A text is never refused if its lines spell out a score that keeps the rules.
+  spec worded = text.lines().filter(line => has_words(line))
+  claim every score: Score {
+    if is_read_from(score, worded) and not score.rounds.is_empty() { succeeds }
+  }
+
   var parsed: Score? = none
   lines = text.lines()
   for index, line in lines {
@@ -59,6 +65,17 @@ pub fn parse(text: Str) -> Score fails BadScore {
 
     words = words_in(line)
     if words.is_empty() { continue }
+    spec done = lines[..index].filter(each => has_words(each))
+    prove worded == done + [line] + lines[index + 1..].filter(each => has_words(each)) by {
+      prove lines == lines[..index] + [line] + lines[index + 1..]
+    }
+
+    prove every score: Score {
+      if is_read_from(score, worded) { is_next_line(score, parsed, words) }
+    } by {
+      next_line_follows(score, worded, parsed, done, line)
+    }
+
     add_line(edit parsed, words) catch mistake { fail :bad_line(index + 1, mistake) }
   }
 
@@ -78,9 +95,30 @@ spec fn is_read_from(score: Score, lines: [Str]) -> Bool {
     }
 }
 
+// Whether `parsed` is the start of `score`, and these words are what comes next.
+spec fn is_next_line(score: Score, parsed: Score?, words: [Str]) -> Bool {
+  so_far = parsed else return parse_weights(words) returns _
+  count = so_far.rounds.size
+  so_far.weights == score.weights
+    and count < score.rounds.size
+    and (if count > 0 { so_far.rounds[count - 1] == score.rounds[count - 1] })
+    and (parse_round(words) returns round and round == score.rounds[count])
+}
+
+proof fn next_line_follows(score: Score, lines: [Str], parsed: Score?, done: [Str], line: Str) {
+  require is_read_from(score, lines)
+  require done.size < lines.size and lines[..done.size] == done and lines[done.size] == line
+  require if parsed is some(so_far) { is_read_from(so_far, done) } else { done.is_empty() }
+  claim is_next_line(score, parsed, words_in(line))
+}
+
 fn words_in(line: Str) -> List<Str> { line.cut('#').0.words().list() }
 
 fn add_line(edit parsed: Score?, words: [Str]) fails Mistake {
+  claim every score: Score {
+    if is_next_line(score, old parsed, words) { succeeds }
+  }
+
   if edit parsed is some(so_far) {
     round = parse_round(words)
     so_far.add_round(round) catch reason { fail :bad_round(reason) }
