@@ -8,6 +8,12 @@
 - **How miniature is the tower?** The spec gives no sizes, and integer physics needs some. A ring
   has 2 to 16 bells, each of 10 g to 20 tonnes, which covers a desk model and any real tower.
 - **How few are "a few past strokes"?** Four: two handstrokes and two backstrokes.
+- **May an output replace a file that holds a score?** It may, unless it's the one being read. So
+  `cat score | belltower --errors score` loses the score, since a pipe doesn't say where its bytes
+  came from. The alternative is to refuse any output file that reads as a score.
+- **May a ringer look ahead in the score?** It does, for one thing: it aims every swing to fit the
+  shortest time that the score ever gives its bell. So a change near the end makes for harder pulls
+  from the start. The alternative is to look only a few blows ahead.
 
 ## Rules that must always hold
 1. A rope only pulls. It never pushes a bell up, and a slack one does nothing.
@@ -32,9 +38,9 @@
 - A blow is the first strike after its bell is pulled off. Any other is a stray, which is heard in
   the audio and counted in the summary, but has no line in the errors.
 - The bells are tuned to a major scale in order of weight, whatever their numbers.
-- An output can't be the score's file or the other output's. Each is written whole or not at all,
-  and the errors come first, so they're kept if the audio then fails.
+- An output can't be the score's file or the other output's. A file is written whole or not at all,
+  and the errors come first, so they're kept if the audio then fails. That includes audio that's too
+  long or that names the errors' new file, which is only refused once the score has been rung.
 - The summary never joins an output. If outputs take both standard output and standard error, it's
   left out. A terminal or another device is shared, though.
-- A score that's redirected from a file is kept from being replaced too, but not one that another
-  program pipes in.
+- A score that's redirected from a file is kept from being replaced, just as a named one is.
