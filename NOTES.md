@@ -1,31 +1,30 @@
 # Notes
 
 ## Open questions about the spec
-- **Is a "round" any order of the bells?** It's taken to be one, which ringers would call a row. The
-  first may be any order, since no change leads up to it.
-- **Does "an even rhythm" leave out the customary beat of silence before each handstroke round?**
-  It's taken to: every blow is due one gap after the one before, from the first to the last.
-- **How miniature is the tower?** The spec gives no sizes, and integer physics needs some. A ring
-  has 2 to 16 bells, each of 10 g to 20 tonnes, which covers a desk model and any real tower.
-- **How few are "a few past strokes"?** Four: two handstrokes and two backstrokes.
-- **May an output replace a file that holds a score?** It may, unless it's the one being read. So
-  `cat score | belltower --errors score` loses the score, since a pipe doesn't say where its bytes
-  came from. The alternative is to refuse any output file that reads as a score.
-- **May a ringer look ahead in the score?** It does, for one thing: it aims every swing to fit the
-  shortest time that the score ever gives its bell. So a change near the end makes for harder pulls
-  from the start. The alternative is to look only a few blows ahead.
+- **Does a bell "change place" if it only moves in the change that opens the touch?** It's taken to.
+  `--check` leaves aside just the bells that have the same place in every round of the score.
+- **Are orders "possible" if a bell that never moves stands in their way?** They're taken to be. If
+  only the 3 of 12345 stays put, the others have 24 orders, and not just the 4 that can be reached.
+- **May a calling be in capitals?** It may not. Either case is allowed for the letters of a change,
+  but a calling has only `p`, `b` and `s`, and names and keywords have to match exactly.
 
 ## Rules that must always hold
 1. A rope only pulls. It never pushes a bell up, and a slack one does nothing.
 2. A bell sounds only when its clapper strikes.
-3. Every round has every bell exactly once.
-4. No bell is asked to move more than one place from one round to the next.
+3. Every round has every bell exactly once, however it's written.
+4. No bell is asked to move more than one place from one round to the next, however they're written.
 5. A ringer goes by its last four strokes and no others.
 6. At the tower's own pace, heavy and light bells ring in the order asked for, and evenly once the
    ringers have learned them.
 7. The striking errors are those of the blows that are heard in the audio.
+8. A score rings exactly as its `--rows` does, with the same summary, errors and audio.
+9. `--check` calls a touch true exactly when it is.
 
 ## Other rules
+- A round is any order of the bells, which ringers would call a row. The first may be any order.
+- There's no beat of silence before a handstroke round. Every blow is due one gap after the last.
+- A ringer aims every swing to fit the shortest time that the score ever gives its bell. So a change
+  near the end makes for harder pulls from the start.
 - The tower's own gap is never under 180 ms, however light its bells are.
 - A gap that's too short for the bells isn't refused. They fall behind, the summary counts the rounds
   that didn't sound in order, and the exit code is 0.
@@ -41,6 +40,16 @@
 - An output can't be the score's file or the other output's. A file is written whole or not at all,
   and the errors come first, so they're kept if the audio then fails. That includes audio that's too
   long or that names the errors' new file, which is only refused once the score has been rung.
+- An output may replace any other file that holds a score. So `cat score | belltower --errors score`
+  loses the score, since a pipe doesn't say where its bytes came from.
 - The summary never joins an output. If outputs take both standard output and standard error, it's
   left out. A terminal or another device is shared, though.
 - A score that's redirected from a file is kept from being replaced, just as a named one is.
+- A method's bob comes before its single, and either may have a comma. A dot needs a change on both
+  sides of it, and so does a comma. STAGE, TIMES and N are plain digits, with no sign.
+- Without a calling, a line's last lead is the first that, rung in full, would end on the round that
+  the line continued from. That lead still ends early if it reaches the score's first round.
+- The limit of 100,000 rounds counts what a line really adds, after any early end. Typed rounds count
+  toward it, but are never refused for it, so the `--rows` of any score can be read back.
+- `--rows` and `--check` refuse a score with a mistake, with exit 1. `--help` still wins over them.
+- Of the rounds that tie for most frequent, `--check` gives the one that's first rung in the touch.
