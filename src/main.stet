@@ -1,4 +1,5 @@
 // belltower [SCORE] [--audio FILE] [--errors FILE] [--gap MS]
+// belltower [SCORE] --rows
 import cli
 import io
 import system
@@ -16,7 +17,10 @@ data Options {
   audio: cli.File?,  // write the sound here, as WAV
   errors: cli.File?,  // write every blow's striking error here, as CSV
   gap: Gap?,  // milliseconds between blows, in place of the pace that suits the heaviest bell
+  rows: Bool,  // print the score with every round written out, and ring nothing
 }
+  where not rows or (audio is none and errors is none and gap is none),
+    "--rows can't be used with another option"
 
 Options is cli.Cli {
   score as "SCORE", audio as "--audio FILE", errors as "--errors FILE", gap as "--gap MS"
@@ -28,6 +32,8 @@ type Stream = stdout | stderr
 fn run(options: Options) fails Failure {
   (input, redirected) = read_score(options.score) catch e { fail :read_failed("{e}") }
   score = notation.parse(input.utf8_lossy()) catch e { fail :bad_score("{e}") }
+  if options.rows { return print(:stdout, notation.write(score)) }
+
   check_distinct(options.audio, options.score)
   check_distinct(options.errors, options.score)
   check_distinct(options.errors, options.audio)
@@ -44,7 +50,7 @@ fn run(options: Options) fails Failure {
   check_distinct(options.errors, options.audio)
   if options.audio is some(file) { save_audio(file, score, ringing) }
 
-  if free_stream is some(stream) { print_summary(stream, report.summary(score, ringing)) }
+  if free_stream is some(stream) { print(stream, report.summary(score, ringing)) }
 }
 
 // Returns the score's text. If it came through standard input, it also returns what that leads to.
@@ -86,10 +92,10 @@ fn is_sent_to(output: cli.File?, stream: Path) -> Bool {
   stat.kind is not :char_device and io.is_same_file(file.path(), stream)
 }
 
-fn print_summary(stream: Stream, summary: Str) fails Failure {
+fn print(stream: Stream, text: Str) fails Failure {
   match stream {
-    :stdout => io.with_stdout(add => add(summary)) catch e { fail :write_failed("{e}") }
-    :stderr => io.print_error(summary.trim_suffix("\n"))
+    :stdout => io.with_stdout(add => add(text)) catch e { fail :write_failed("{e}") }
+    :stderr => io.print_error(text.trim_suffix("\n"))
   }
 }
 

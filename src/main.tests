@@ -239,3 +239,15 @@ test "a reader that goes away ends the tool with 141" with scenarios {
     expect process.wait_for_exit(1m) == 141
   })
 }
+
+test "--rows prints the score, and takes no other option" with scenarios {
+  with_tool(() => {
+    expect run_command("score --rows") == CommandResult { stdout: three_bells }
+    expect run_command("--rows", input: "{three_bells}21")
+      == refused(1, "line 4: bell 3 is missing from the round")
+
+    mixed = run_command("score --rows {each("--gap 500", "--audio out", "--errors out")}")
+    expect mixed.exit_code == 2 and mixed.stdout == "" and read_file_bytes("out") is none
+    expect mixed.stderr.contains("can't be used with another option")
+  })
+}

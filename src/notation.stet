@@ -1,12 +1,10 @@
-// Reads a score from text such as this:
+// Reads and writes a score, as text such as this:
 //
 //   weights 4.5 6 8 11.25   # in kilograms, from bell 1
 //   1234
 //   2 1 4 3
 import ./score { Grams, Kilograms, Score, Weights }
-
-// The symbols that ringers write for bells 1 to 16.
-const symbols = "1234567890ETABCD"
+import ./symbols
 
 pub type BadScore = bad_line(Int, Mistake) | no_rounds
 
@@ -148,6 +146,18 @@ fn parse_round(words: [Str]) -> List<Int> fails Mistake {
 }
 
 fn parse_bell(word: Str) -> Int fails Mistake {
-  if word.size == 1 and symbols.find(word[0].upper_ascii()) is some(index) { return index + 1 }
+  if word.size == 1 and symbols.number_for(word[0]) is some(bell) { return bell }
   word.to_int() else fail :not_a_bell(word)
+}
+
+// Writes a score out in full, with a line for each round.
+pub fn write(score: Score) -> Text {
+  var text = "weights"
+  for grams in score.weights {
+    text.add(" {Kilograms.units(grams).text().without_trailing_zeros()}")
+  }
+
+  text.add("\n")
+  for round in score.rounds { text.add("{symbols.spell(round)}\n") }
+  text
 }
