@@ -3,8 +3,10 @@
 //   weights 4.5 6 8 11.25   # in kilograms, from bell 1
 //   1234
 //   2 1 4 3
+//   repeat 2
 import ./score { Grams, Kilograms, Score, Weights }
 import ./symbols
+import ./touch { Count }
 
 pub type BadScore = bad_line(Int, Mistake) | no_rounds
 
@@ -14,6 +16,14 @@ pub type Mistake =
   | bell_count(Int)
   | not_a_bell(Text)
   | bad_round(score.BadRound)
+  | malformed(Keyword)
+  | bad_count(Text)
+  | bad_touch(touch.BadTouch)
+
+// What begins a line that isn't a typed round.
+pub table Keyword | operands: Str {
+  repeat          | "N"
+}
 
 BadScore is Shown {
   fn text(self) -> Text {
@@ -33,6 +43,9 @@ Mistake is Shown {
         "a tower has {score.min_bells} to {score.max_bells} bells, and this one has {count}"
       :not_a_bell(word) => "\"{word}\" isn't a bell"
       :bad_round(reason) => "{reason}"
+      :malformed(keyword) => "expected \"{keyword.name} {keyword.operands}\""
+      :bad_count(word) => "\"{word}\" isn't a whole number from 1"
+      :bad_touch(reason) => "{reason}"
     }
   }
 }
@@ -118,11 +131,30 @@ fn add_line(edit parsed: Score?, words: [Str]) fails Mistake {
   }
 
   if edit parsed is some(so_far) {
-    round = parse_round(words)
-    so_far.add_round(round) catch reason { fail :bad_round(reason) }
+    match Keyword.from_name(words[0]) {
+      none => add_typed(edit so_far, words)
+      some(:repeat) => add_repeat(edit so_far, words[1..])
+    }
   } else {
     parsed = Score.new(parse_weights(words))
   }
+}
+
+fn add_typed(edit so_far: Score, words: [Str]) fails Mistake {
+  round = parse_round(words)
+  so_far.add_round(round) catch reason { fail :bad_round(reason) }
+}
+
+fn add_repeat(edit so_far: Score, operands: [Str]) fails Mistake {
+  [word] = operands else fail :malformed(:repeat)
+  times = parse_count(word)
+  touch.repeat(edit so_far, times) catch reason { fail :bad_touch(reason) }
+}
+
+// A number that's too large to hold is still a count, and is refused for the rounds that it adds.
+fn parse_count(word: Str) -> Count fails Mistake {
+  number = word.parse_size_clamped() else fail :bad_count(word)
+  Count.of(number) else fail :bad_count(word)
 }
 
 fn parse_weights(words: [Str]) -> Weights fails Mistake {

@@ -131,3 +131,23 @@ test "a score that's written out reads back the same" (weights: Weights, changes
   original = score_of(weights, changes)
   expect parse(write(original)) == original
 }
+
+test "repeat rings the round before some more times" {
+  expect write(parse("weights 1 2\n12\nrepeat 1\n21\n repeat 02 # more\nrepeat 1\n12"))
+    == "weights 1 2\n12\n12\n21\n21\n21\n21\n12\n"
+}
+
+test "repeat needs a round before it, and one whole number from 1" {
+  expect parse("repeat 1") fails :bad_line(1, :no_weights)
+  expect parse("weights 1 2\nrepeat 1") fails :bad_line(2, :bad_touch(:no_round_before))
+  expect parse("weights 1 2\n12\nrepeat {each("", "1 2")}") fails :bad_line(3, :malformed(:repeat))
+  expect parse(
+    "weights 1 2\n12\nrepeat {each("0", "-1", "+1", "1.0", "1,000", "E")}"
+  ) fails :bad_line(3, :bad_count(_))
+}
+
+test "repeat can't take a score past 100,000 rounds, though typed rounds can" {
+  expect parse("weights 1 2\n12\nrepeat 99999\n21").rounds.size == 100_001
+  past = each("100000", "99998\n21\nrepeat 1", "9223372036854775807", "99999999999999999999999")
+  expect parse("weights 1 2\n12\nrepeat {past}") fails :bad_line(_, :bad_touch(:too_long))
+}
