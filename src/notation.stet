@@ -4,9 +4,14 @@
 //   1234
 //   2 1 4 3
 //   repeat 2
+//   method plain 4 x14x14,12 bob 14
+import ./change { Change, Stage }
+import ./method { Call, Method }
 import ./score { Grams, Kilograms, Score, Weights }
 import ./symbols
 import ./touch { Count }
+
+type Methods = Map<Text, Method>
 
 pub type BadScore = bad_line(Int, Mistake) | no_rounds
 
@@ -18,10 +23,15 @@ pub type Mistake =
   | bad_round(score.BadRound)
   | malformed(Keyword)
   | bad_count(Text)
+  | bad_stage(Text)
+  | bad_notation(change.BadNotation)
+  | bad_call(method.BadCall)
+  | name_taken(Text)
   | bad_touch(touch.BadTouch)
 
 // What begins a line that isn't a typed round.
 pub table Keyword | operands: Str {
+  method          | "NAME STAGE NOTATION [bob NOTATION] [single NOTATION]"
   repeat          | "N"
 }
 
@@ -45,6 +55,10 @@ Mistake is Shown {
       :bad_round(reason) => "{reason}"
       :malformed(keyword) => "expected \"{keyword.name} {keyword.operands}\""
       :bad_count(word) => "\"{word}\" isn't a whole number from 1"
+      :bad_stage(word) => "\"{word}\" isn't a stage from 2 to the number of bells"
+      :bad_notation(reason) => "{reason}"
+      :bad_call(reason) => "{reason}"
+      :name_taken(name) => "there's already a method called \"{name}\""
       :bad_touch(reason) => "{reason}"
     }
   }
@@ -65,7 +79,7 @@ pub fn parse(text: Str) -> Score fails BadScore {
     if is_read_from(score, worded) and not score.rounds.is_empty() { succeeds }
   }
 
-  var parsed: Score? = none
+  var parsed: Score? = none, methods = Methods()
   lines = text.lines()
   for index, line in lines {
     invariant if parsed is some(so_far) {
@@ -87,7 +101,7 @@ pub fn parse(text: Str) -> Score fails BadScore {
       next_line_follows(score, worded, parsed, done, line)
     }
 
-    add_line(edit parsed, words) catch mistake { fail :bad_line(index + 1, mistake) }
+    add_line(edit parsed, edit methods, words) catch mistake { fail :bad_line(index + 1, mistake) }
   }
 
   whole = parsed else fail :no_rounds
@@ -125,7 +139,7 @@ proof fn next_line_follows(score: Score, lines: [Str], parsed: Score?, done: [St
 
 fn words_in(line: Str) -> List<Str> { line.cut('#').0.words().list() }
 
-fn add_line(edit parsed: Score?, words: [Str]) fails Mistake {
+fn add_line(edit parsed: Score?, edit methods: Methods, words: [Str]) fails Mistake {
   claim every score: Score {
     if is_next_line(score, old parsed, words) { succeeds }
   }
@@ -133,6 +147,7 @@ fn add_line(edit parsed: Score?, words: [Str]) fails Mistake {
   if edit parsed is some(so_far) {
     match Keyword.from_name(words[0]) {
       none => add_typed(edit so_far, words)
+      some(:method) => add_method(edit methods, words[1..], so_far.weights.size)
       some(:repeat) => add_repeat(edit so_far, words[1..])
     }
   } else {
@@ -143,6 +158,32 @@ fn add_line(edit parsed: Score?, words: [Str]) fails Mistake {
 fn add_typed(edit so_far: Score, words: [Str]) fails Mistake {
   round = parse_round(words)
   so_far.add_round(round) catch reason { fail :bad_round(reason) }
+}
+
+fn add_method(edit methods: Methods, operands: [Str], bell_count: Int) fails Mistake {
+  [name, stage_word, lead, ..] = operands else fail :malformed(:method)
+  if methods.has(name) { fail :name_taken(name) }
+  stage = parse_stage(stage_word, bell_count) else fail :bad_stage(stage_word)
+  var defined = Method.new(parse_changes(lead, stage)), rest = operands[3..]
+  for call in [Call.bob, :single] {
+    if rest is [word, notation, ..] and word == call.name {
+      changes = parse_changes(notation, stage)
+      defined.add_call(call, changes) catch reason { fail :bad_call(reason) }
+      rest = rest[2..]
+    }
+  }
+
+  if not rest.is_empty() { fail :malformed(:method) }
+  methods[name] = defined
+}
+
+fn parse_stage(word: Str, bell_count: Int) -> Stage? {
+  number = try word.parse_digits(10)
+  if number <= bell_count { Stage.of(number) } else { none }
+}
+
+fn parse_changes(word: Str, stage: Stage) -> List<Change> fails Mistake {
+  change.parse(word, stage) catch reason { fail :bad_notation(reason) }
 }
 
 fn add_repeat(edit so_far: Score, operands: [Str]) fails Mistake {

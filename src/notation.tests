@@ -151,3 +151,39 @@ test "repeat can't take a score past 100,000 rounds, though typed rounds can" {
   past = each("100000", "99998\n21\nrepeat 1", "9223372036854775807", "99999999999999999999999")
   expect parse("weights 1 2\n12\nrepeat {past}") fails :bad_line(_, :bad_touch(:too_long))
 }
+
+test "a method adds no rounds, and may have either call and any name" {
+  calls = each("", "bob 14", "single 1234", "bob 14 single 1234")
+  name = each("a", "bob", "method", "1234", "é")
+  expect write(parse("weights 1 2 3 4\nmethod {name} 4 x14 {calls}\n1234\nmethod A 2 x"))
+    == "weights 1 2 3 4\n1234\n"
+}
+
+// The line is a score's fourth.
+fn parse_on_six(line: Str) -> Score {
+  parse("weights 1 2 3 4 5 6\nmethod plain 6 x16x16x16,12 bob 14\n123456\n{line}")
+}
+
+test "a malformed method is refused" {
+  calls = "m 6 x16 {each("bob", "14", "Bob 14", "bob 14 bob 14", "single 14 bob 14", "bob 14 x")}"
+  expect parse_on_six("method {each("", "m", "m 6", calls)}") fails :bad_line(
+    4,
+    :malformed(:method),
+  )
+}
+
+test "a method with a mistake is refused, even if it's never rung" {
+  expect parse("method m 2 x\nweights 1 2") fails :bad_line(1, :no_weights)
+  expect parse("weights 1 2\nmethod m 2 x") fails :no_rounds
+  expect parse_on_six("method plain 4 x") fails :bad_line(4, :name_taken("plain"))
+  expect parse_on_six("method m {each("0", "1", "7", "+4", "six")} x") fails :bad_line(
+    4,
+    :bad_stage(_),
+  )
+  expect parse_on_six("method m 4 x16") fails :bad_line(4, :bad_notation(:past_stage("16")))
+  expect parse_on_six("method m 4 x14 bob 13") fails :bad_line(4, :bad_notation(:unpaired("13")))
+  expect parse_on_six("method m 4 x14 single x14,12") fails :bad_line(
+    4,
+    :bad_call(:longer_than_lead(:single)),
+  )
+}
