@@ -251,3 +251,40 @@ test "--rows prints the score, and takes no other option" with scenarios {
     expect mixed.stderr.contains("can't be used with another option")
   })
 }
+
+test "--rows writes out methods and repeats" with scenarios {
+  with_tool(() => {
+    score = """
+      weights 4.50 6 8.0 10 11.25
+      method plain 4 X4-4,2 bob 4  # the fifth bell covers
+      12345
+      repeat 1
+      ring plain pb
+      3 1 2 4 5
+      """
+    rounds = "12345 12345 21435 24135 42315 43215 34125 31425 13245 13425 31245 32145 23415 24315 "
+      + "42135 41235 14325 13425 31245"
+    expect run_command("--rows", input: score)
+      == CommandResult { stdout: "weights 4.5 6 8 10 11.25\n{rounds.replace(" ", "\n")}\n" }
+  })
+}
+
+test "a mistake in a method is refused with its line and the reason" with scenarios {
+  with_tool(() => {
+    score = "weights 4 5 6 8 11 15\n123456\nmethod odd 6 x16x13,12\nring odd\n"
+    expect run_command("", input: score)
+      == refused(1, "line 3: the change \"13\" leaves a place unpaired")
+  })
+}
+
+test "a score rings exactly as its rows do" with scenarios {
+  with_tool(() => {
+    score = "weights 0.020 0.01 0.3\nmethod m 3 3.1 bob 123\n2 1 3\nrepeat 1\nring m pb\nring m"
+    rows = run_command("--rows", input: score).stdout
+    short = run_command("--audio a.wav --errors a.csv", input: score)
+    expect short.stdout.starts_with("12 rounds on 3 bells")
+    expect run_command("--audio b.wav --errors b.csv", input: rows) == short
+    expect read_file("a.csv") is some(errors) and read_file("b.csv") == errors
+    expect read_file_bytes("a.wav") is some(audio) and read_file_bytes("b.wav") == audio
+  })
+}

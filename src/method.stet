@@ -1,5 +1,6 @@
 // A method is the changes of one lead, and the calls that may alter how that lead ends.
 import ./change { Change }
+import ./score { max_bells }
 
 pub table Call | letter: Char {
   plain        | 'p'
@@ -7,7 +8,10 @@ pub table Call | letter: Char {
   single       | 's'
 }
 
-pub type Method { leads: Map<Call, List<Change>> }
+pub type Method {
+  leads: Map<Call, List<Change>>,
+  pub readonly course: Int,  // how many plain leads it takes for one to end where the first began
+}
 
 pub type BadCall = longer_than_lead(Call) | not_in_method(Call)
 
@@ -21,7 +25,22 @@ BadCall is Shown {
 }
 
 pub fn Method.new(take plain: List<Change>) -> Method {
-  Method { leads: Map.of_pairs([(Call.plain, plain)]) }
+  Method { course: leads_in_course(plain), leads: Map.of_pairs([(Call.plain, plain)]) }
+}
+
+// Changes move places, whichever bells are in them, so the answer is the same from any round.
+fn leads_in_course(lead: [Change]) -> Int {
+  in_order = List.filled_by(max_bells, place => place)
+  var came_from = copy in_order
+  for each in lead { came_from = each.apply(came_from) }
+
+  var round = copy came_from, leads = 1
+  while round != in_order {
+    round = came_from.map(place => round[place])
+    leads += 1
+  }
+
+  leads
 }
 
 // The call's changes take the place of as many at the end of the plain lead.

@@ -12,3 +12,12 @@ test "a call can't be longer than the lead" {
   var method = Method.new(change.parse("x14", 4))
   expect method.add_call(:bob, change.parse("x14x", 4)) fails :longer_than_lead(:bob)
 }
+
+test "a plain course is as many leads as it takes for one to end on the opening round" {
+  expect Method.new(change.parse("x16x16x16,12", 6)).course == 5
+  expect Method.new(change.parse("3,1.5.1.5.1", 5)).course == 3
+
+  // Each of these leads passes through its opening round before it ends.
+  expect Method.new(change.parse("xxxx", 2)).course == 1
+  expect Method.new(change.parse("xxx", 2)).course == 2
+}

@@ -5,6 +5,7 @@
 //   2 1 4 3
 //   repeat 2
 //   method plain 4 x14x14,12 bob 14
+//   ring plain pb 3
 import ./change { Change, Stage }
 import ./method { Call, Method }
 import ./score { Grams, Kilograms, Score, Weights }
@@ -27,11 +28,14 @@ pub type Mistake =
   | bad_notation(change.BadNotation)
   | bad_call(method.BadCall)
   | name_taken(Text)
+  | no_method(Text)
+  | bad_calling(Text)
   | bad_touch(touch.BadTouch)
 
 // What begins a line that isn't a typed round.
 pub table Keyword | operands: Str {
   method          | "NAME STAGE NOTATION [bob NOTATION] [single NOTATION]"
+  ring            | "NAME [CALLING [TIMES]]"
   repeat          | "N"
 }
 
@@ -59,6 +63,8 @@ Mistake is Shown {
       :bad_notation(reason) => "{reason}"
       :bad_call(reason) => "{reason}"
       :name_taken(name) => "there's already a method called \"{name}\""
+      :no_method(name) => "there's no method called \"{name}\" above this line"
+      :bad_calling(word) => "\"{word}\" isn't a calling, which has p, b or s for each lead"
       :bad_touch(reason) => "{reason}"
     }
   }
@@ -148,6 +154,7 @@ fn add_line(edit parsed: Score?, edit methods: Methods, words: [Str]) fails Mist
     match Keyword.from_name(words[0]) {
       none => add_typed(edit so_far, words)
       some(:method) => add_method(edit methods, words[1..], so_far.weights.size)
+      some(:ring) => add_ring(edit so_far, methods, words[1..])
       some(:repeat) => add_repeat(edit so_far, words[1..])
     }
   } else {
@@ -184,6 +191,25 @@ fn parse_stage(word: Str, bell_count: Int) -> Stage? {
 
 fn parse_changes(word: Str, stage: Stage) -> List<Change> fails Mistake {
   change.parse(word, stage) catch reason { fail :bad_notation(reason) }
+}
+
+fn add_ring(edit so_far: Score, methods: Methods, operands: [Str]) fails Mistake {
+  [name, ..] = operands else fail :malformed(:ring)
+  rung = methods.get(name) else fail :no_method(name)
+  (calling, times): (Str, Count) = match operands[1..] {
+    [] => ("p", rung.course)
+    [letters] => (letters, 1)
+    [letters, word] => (letters, parse_count(word))
+    else => fail :malformed(:ring)
+  }
+
+  var leads = List<[Change]>()
+  for letter in calling.chars {
+    call = Call.all.first_where(each => each.letter == letter) else fail :bad_calling(calling)
+    leads.push(rung.lead(call) catch reason { fail :bad_call(reason) })
+  }
+
+  touch.ring(edit so_far, leads, times) catch reason { fail :bad_touch(reason) }
 }
 
 fn add_repeat(edit so_far: Score, operands: [Str]) fails Mistake {

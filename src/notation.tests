@@ -187,3 +187,57 @@ test "a method with a mistake is refused, even if it's never rung" {
     :bad_call(:longer_than_lead(:single)),
   )
 }
+
+const typed_course: Str = embed "../examples/plain-bob.txt"
+
+test "a plain course is the one that the example types out" {
+  expect parse(typed_course) == parse("""
+    weights 4 5 6 8 11 15
+    method plain 6 x16x16x16,12
+    123456
+    repeat 7
+    ring plain
+    repeat 2
+    """)
+}
+
+test "a ring needs a round and a method above it, and a calling that the method can ring" {
+  expect parse("weights 1 2\nmethod m 2 x\nring m") fails :bad_line(3, :bad_touch(:no_round_before))
+  expect parse_on_six("ring m\nmethod m 2 x") fails :bad_line(4, :no_method("m"))
+  expect parse_on_six("ring Plain") fails :bad_line(4, :no_method("Plain"))
+  expect parse_on_six(each("ring", "ring plain p 1 1")) fails :bad_line(4, :malformed(:ring))
+  expect parse_on_six("ring plain {each("3", "px", "P", "pé")}") fails :bad_line(4, :bad_calling(_))
+  expect parse_on_six("ring plain pbs") fails :bad_line(4, :bad_call(:not_in_method(:single)))
+  expect parse_on_six("ring plain p {each("0", "-1", "b")}") fails :bad_line(4, :bad_count(_))
+}
+
+// The rounds that these lines give three bells, after the first. A lead of `hunt` is four changes.
+fn rung_on_three(lines: Str) -> Text {
+  score = parse("weights 1 2 3\nmethod hunt 3 3.1.3.1\n123\n{lines}")
+  score.rounds[1..].map(round => spelled(round, :symbols)).join(" ")
+}
+
+test rung_on_three {
+  // Only a line's last lead ends early.
+  "ring hunt p 2"                        => "213 231 321 312 132 123"
+  "ring hunt ppp"                        => "213 231 321 312 132 123 213 231 321 312 132 123"
+  "ring hunt pp 2"                       => "213 231 321 312 132 123 213 231 321 312 132 123 213 231 321 312"
+
+  // A plain course goes on until a lead ends where it began, and its last lead may end early too.
+  "ring hunt"                            => "213 231 321 312 132 123 213 231 321 312 132 123"
+  "213\nring hunt"                       => "213 123 132 312 321 231 213 123 132 312 321 231 213"
+  "132\nring hunt"                       => "132 312 321 231 213 123 132 312 321 231 213 123"
+
+  // It ends the first time that it gets there, and the next line carries on.
+  "method dodge 2 xxxx\nring dodge\n132" => "213 123 132"
+}
+
+test "a ring can't take a score past 100,000 rounds, but may end early just in time" {
+  expect parse_on_six("repeat 99939\nring plain").rounds.size == 100_000
+  expect parse_on_six("repeat 99940\nring plain") fails :bad_line(5, :bad_touch(:too_long))
+  expect parse_on_six("repeat 99997\nmethod m 2 xxxx\nring m").rounds.size == 100_000
+  expect parse_on_six("ring plain pb 99999999999999999999") fails :bad_line(
+    4,
+    :bad_touch(:too_long),
+  )
+}

@@ -1,4 +1,5 @@
 // Adds the rounds that a score asks for without typing them.
+import ./change { Change }
 import ./score { Score }
 
 // Only the rounds that are added here are held to this. Typed ones have no limit.
@@ -19,6 +20,23 @@ BadTouch is Shown {
 pub fn repeat(edit score: Score, times: Count) fails BadTouch {
   round = score.rounds.last() else fail :no_round_before
   for _ in 0..times { extend(edit score, round) }
+}
+
+// Rings these leads in order, `times` times over. Only the very last may end early.
+pub fn ring(edit score: Score, leads: [[Change]], times: Count) fails BadTouch {
+  for time in 1..=times {
+    for i, lead in leads {
+      ring_lead(edit score, lead, time == times and i == leads.size - 1)
+    }
+  }
+}
+
+fn ring_lead(edit score: Score, lead: [Change], is_last: Bool) fails BadTouch {
+  for change in lead {
+    round = change.apply(score.rounds.last() else fail :no_round_before)
+    extend(edit score, round)
+    if is_last and round == score.rounds[0] { return }
+  }
 }
 
 fn extend(edit score: Score, round: [Int]) fails BadTouch {
