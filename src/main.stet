@@ -1,5 +1,6 @@
 // belltower [SCORE] [--audio FILE] [--errors FILE] [--gap MS]
 // belltower [SCORE] --rows
+// belltower [SCORE] --check
 import cli
 import io
 import system
@@ -8,6 +9,7 @@ import ./notation
 import ./report
 import ./score { Score }
 import ./tower { Gap, Ringing }
+import ./truth
 import ./voice
 import ./wav
 
@@ -18,9 +20,10 @@ data Options {
   errors: cli.File?,  // write every blow's striking error here, as CSV
   gap: Gap?,  // milliseconds between blows, in place of the pace that suits the heaviest bell
   rows: Bool,  // print the score with every round written out, and ring nothing
+  check: Bool,  // say whether the touch comes round and is true, and ring nothing
 }
-  where not rows or (audio is none and errors is none and gap is none),
-    "--rows can't be used with another option"
+  where not (rows or check) or (rows != check and audio is none and errors is none and gap is none),
+    "--rows and --check can't be used with another option"
 
 Options is cli.Cli {
   score as "SCORE", audio as "--audio FILE", errors as "--errors FILE", gap as "--gap MS"
@@ -33,6 +36,7 @@ fn run(options: Options) fails Failure {
   (input, redirected) = read_score(options.score) catch e { fail :read_failed("{e}") }
   score = notation.parse(input.utf8_lossy()) catch e { fail :bad_score("{e}") }
   if options.rows { return print(:stdout, notation.write(score)) }
+  if options.check { return print(:stdout, truth.check(score).report()) }
 
   check_distinct(options.audio, options.score)
   check_distinct(options.errors, options.score)

@@ -25,6 +25,10 @@ fn refused(exit_code: u8, message: Str) -> CommandResult {
   CommandResult { exit_code, stderr: "belltower: {message}\n" }
 }
 
+fn checked(changes: Int, comes_round: Str, is_true: Str) -> CommandResult {
+  CommandResult { stdout: "changes: {changes}\ncomes round: {comes_round}\ntrue: {is_true}\n" }
+}
+
 test "the score comes from a file or from standard input" with scenarios {
   with_tool(() => {
     expect run_command("score") == CommandResult { stdout: three_bells_summary }
@@ -240,13 +244,16 @@ test "a reader that goes away ends the tool with 141" with scenarios {
   })
 }
 
-test "--rows prints the score, and takes no other option" with scenarios {
+test "--rows and --check print their answers, and take no other option" with scenarios {
   with_tool(() => {
     expect run_command("score --rows") == CommandResult { stdout: three_bells }
-    expect run_command("--rows", input: "{three_bells}21")
+    expect run_command("score --check") == checked(1, "no", "yes")
+    (option, opposite) = each(("--rows", "--check"), ("--check", "--rows"))
+    expect run_command(option, input: "{three_bells}21")
       == refused(1, "line 4: bell 3 is missing from the round")
 
-    mixed = run_command("score --rows {each("--gap 500", "--audio out", "--errors out")}")
+    mixed =
+      run_command("score {option} {each(opposite, "--gap 500", "--audio out", "--errors out")}")
     expect mixed.exit_code == 2 and mixed.stdout == "" and read_file_bytes("out") is none
     expect mixed.stderr.contains("can't be used with another option")
   })
@@ -286,5 +293,38 @@ test "a score rings exactly as its rows do" with scenarios {
     expect run_command("--audio b.wav --errors b.csv", input: rows) == short
     expect read_file("a.csv") is some(errors) and read_file("b.csv") == errors
     expect read_file_bytes("a.wav") is some(audio) and read_file_bytes("b.wav") == audio
+  })
+}
+
+const grandsire = """
+  weights 4 5 6 8 11 15
+  method grandsire 5 3,1.5.1.5.1 bob 3.1 single 3.123
+  123456
+  repeat 7
+
+  """
+
+test "--check says whether a touch is true, and a false one can still be rung" with scenarios {
+  with_tool(() => {
+    quarter_peal = "{grandsire}ring grandsire pbpbps 20\nring grandsire pb 3\nrepeat 2\n"
+    expect run_command("--check", input: quarter_peal) == checked(1260, "yes", "yes")
+    expect run_command("--check", input: "{grandsire}ring grandsire pbpp\nrepeat 3\n")
+      == checked(39, "yes", "yes")
+
+    false_touch = "{grandsire}ring grandsire pb 6\n"
+    expect run_command("--check", input: false_touch)
+      == checked(120, "yes", "no, 213546 is in rounds 9 69")
+    expect run_command("", input: false_touch).stdout.starts_with("128 rounds on 6 bells")
+
+    spliced = """
+      weights 1 2 3 4 5 6 7 8
+      method cambridge 8 -3-4-25-36-4-5-6-7,2 bob 4
+      method little 8 x18x14,12
+      12345678
+      ring cambridge p 2
+      ring little p
+      """
+    expect run_command("--check", input: spliced)
+      == checked(72, "no", "no, 51738264 is in rounds 31 71")
   })
 }
