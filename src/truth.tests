@@ -87,3 +87,10 @@ test "so does a generated one that's rung a few times over" (
   score = score_of(List.filled(bells, 10), List.filled(times - 1, part).flat_map(each => each))
   expect check(score) == model(score.rounds)
 }
+
+const quarter_peal: Str = embed "../examples/quarter-peal.txt"
+
+test "the example is a true quarter peal" {
+  expect check(notation.parse(quarter_peal))
+    == Verdict { changes: 1260, comes_round: true, falseness: none }
+}
