@@ -73,14 +73,14 @@ Mistake is Shown {
 pub fn parse(text: Str) -> Score fails BadScore {
   claim if succeeds { not result.rounds.is_empty() }
 
-  // The first line with words is the weights, and each one after it is a round. None is dropped,
-  // repeated or moved.
-  claim if succeeds {
-    is_read_from(result, text.lines().filter(line => has_words(line)))
-  }
-
-  // A text is never refused if its lines spell out a score that keeps the rules.
+  // The first line with words is the weights, and each one after it adds its own rounds, in order.
   spec worded = text.lines().filter(line => has_words(line))
+  claim if succeeds { is_built_by(result.weights, result.rounds, worded) }
+
+  // So if the rounds are all typed, there's one for each line. None is dropped, repeated or moved.
+  claim if succeeds and are_typed(worded) { is_read_from(result, worded) }
+
+  // Such a text is never refused if its lines spell out a score that keeps the rules.
   claim every score: Score {
     if is_read_from(score, worded) and not score.rounds.is_empty() { succeeds }
   }
@@ -89,9 +89,13 @@ pub fn parse(text: Str) -> Score fails BadScore {
   lines = text.lines()
   for index, line in lines {
     invariant if parsed is some(so_far) {
-      is_read_from(so_far, lines[..index].filter(each => has_words(each)))
+      is_built_by(so_far.weights, so_far.rounds, lines[..index].filter(each => has_words(each)))
     } else {
       lines[..index].filter(each => has_words(each)).is_empty()
+    }
+
+    invariant if parsed is some(so_far) and are_typed(worded) {
+      is_read_from(so_far, lines[..index].filter(each => has_words(each)))
     }
 
     words = words_in(line)
@@ -107,7 +111,10 @@ pub fn parse(text: Str) -> Score fails BadScore {
       next_line_follows(score, worded, parsed, done, line)
     }
 
+    spec before = parsed
     add_line(edit parsed, edit methods, words) catch mistake { fail :bad_line(index + 1, mistake) }
+    prove lines[..index + 1].filter(each => has_words(each)) == done + [line]
+    proof line_is_added(before, parsed, done, line)
   }
 
   whole = parsed else fail :no_rounds
@@ -117,8 +124,70 @@ pub fn parse(text: Str) -> Score fails BadScore {
 
 spec fn has_words(line: Str) -> Bool { words_in(line) returns _ and not words_in(line).is_empty() }
 
+spec fn is_typed(words: [Str]) -> Bool { words is [word, ..] and Keyword.from_name(word) is none }
+
+spec fn are_typed(lines: [Str]) -> Bool {
+  every i in 1..lines.size { has_words(lines[i]) and is_typed(words_in(lines[i])) }
+}
+
+spec fn is_built_by(weights: [Grams], rounds: [List<Int>], lines: [Str]) -> Bool {
+  line = lines.last() else return false
+  if not has_words(line) { return false }
+  if lines.size == 1 {
+    return rounds.is_empty()
+      and parse_weights(words_in(line)) returns written
+      and written == weights
+  }
+
+  any count in 0..=rounds.size {
+    is_built_by(weights, rounds[..count], lines[..lines.size - 1])
+      and line_gives(words_in(line), rounds[..count], rounds)
+  }
+}
+
+// Whether a line may turn these rounds into those. It doesn't say which ones a `ring` adds.
+spec fn line_gives(words: [Str], before: [List<Int>], after: [List<Int>]) -> Bool {
+  word = words.first() else return false
+  match Keyword.from_name(word) {
+    none => parse_round(words) returns round and after == before + [round]
+    some(:method) => after == before
+    some(:ring) => touch.is_continued(before, after)
+    some(:repeat) => words.size == 2
+      and parse_count(words[1]) returns times
+      and touch.is_repeated(before, times, after)
+  }
+}
+
+// Whether a line with these words may turn what had been read into this.
+spec fn is_step(words: [Str], before: Score?, after: Score?) -> Bool {
+  now = after else return false
+  so_far = before
+    else return now.rounds.is_empty()
+      and parse_weights(words) returns weights
+      and weights == now.weights
+  now.weights == so_far.weights and line_gives(words, so_far.rounds, now.rounds)
+}
+
+proof fn line_is_added(before: Score?, after: Score?, done: [Str], line: Str) {
+  require has_words(line) and is_step(words_in(line), before, after)
+  require if before is some(so_far) {
+    is_built_by(so_far.weights, so_far.rounds, done)
+  } else {
+    done.is_empty()
+  }
+
+  claim after is some(now) and is_built_by(now.weights, now.rounds, done + [line])
+
+  prove (done + [line])[..done.size] == done
+
+  if before is some(so_far) and after is some(now) {
+    prove now.rounds[..so_far.rounds.size] == so_far.rounds
+  }
+}
+
 spec fn is_read_from(score: Score, lines: [Str]) -> Bool {
   lines.size == score.rounds.size + 1
+    and are_typed(lines)
     and (every line in lines { has_words(line) })
     and (parse_weights(words_in(lines[0])) returns weights and weights == score.weights)
     and every i, round in score.rounds {
@@ -132,6 +201,7 @@ spec fn is_next_line(score: Score, parsed: Score?, words: [Str]) -> Bool {
   count = so_far.rounds.size
   so_far.weights == score.weights
     and count < score.rounds.size
+    and is_typed(words)
     and (if count > 0 { so_far.rounds[count - 1] == score.rounds[count - 1] })
     and (parse_round(words) returns round and round == score.rounds[count])
 }
@@ -146,6 +216,8 @@ proof fn next_line_follows(score: Score, lines: [Str], parsed: Score?, done: [St
 fn words_in(line: Str) -> List<Str> { line.cut('#').0.words().list() }
 
 fn add_line(edit parsed: Score?, edit methods: Methods, words: [Str]) fails Mistake {
+  require not words.is_empty()
+  claim if succeeds { is_step(words, old parsed, parsed) }
   claim every score: Score {
     if is_next_line(score, old parsed, words) { succeeds }
   }
