@@ -178,8 +178,6 @@ proof fn line_is_added(before: Score?, after: Score?, done: [Str], line: Str) {
 
   claim after is some(now) and is_built_by(now.weights, now.rounds, done + [line])
 
-  prove (done + [line])[..done.size] == done
-
   if before is some(so_far) and after is some(now) {
     prove now.rounds[..so_far.rounds.size] == so_far.rounds
   }

@@ -76,13 +76,9 @@ fn moving_bells(score: Score) -> List<Int> {
 
   first = score.rounds[0]
   proof each_is_once(score, first)
-  proof is_distinct(first)
   var moving = List<Int>()
   for place, bell in first {
     invariant every each in moving { first[..place].has(each) and moving.count_of(each) == 1 }
-    invariant every i in 0..place {
-      moving.has(first[i]) == any round in score.rounds { round[i] != first[i] }
-    }
 
     prove not moving.has(bell)
     if score.rounds.any(round => round[place] != bell) { moving.push(bell) }
@@ -152,10 +148,6 @@ fn most_frequent(touch: [List<Int>], skipped: Int) -> Falseness {
   round = touch.max_by(each => counts[each]) else panic("a false touch has rounds")
   var numbers = List<Int>()
   for i, each in touch {
-    invariant every number: Int {
-      numbers.has(number) == (0 < number - skipped <= i and touch[number - skipped - 1] == round)
-    }
-
     if each == round { numbers.push(skipped + i + 1) }
   }
 

@@ -39,8 +39,6 @@ proof fn each_number_has_an_order(bells: [Int], number: Int) {
     each_number_has_an_order(rest, number / bells.size)
     prove not others.has(last)
     prove order[place] == last and order.without(place) == others
-    prove order.find(last) == place
-    last_bell_is_left_out(bells, order, place)
   }
 }
 
@@ -49,27 +47,11 @@ proof fn each_order_has_a_number(bells: [Int], order: [Int]) {
   claim number_of(bells, order) < factorial(bells.size)
   claim nth_order(bells, number_of(bells, order)) == order
 
-  permutation_size(order, bells)
   if bells.last() is some(last) {
-    prove order.has(last)
     if order.find(last) is some(place) {
       spec rest = bells[..bells.size - 1]
-      last_bell_is_left_out(bells, order, place)
       each_order_has_a_number(rest, order.without(place))
-      prove number_of(bells, order) % bells.size == place
-      prove number_of(bells, order) / bells.size == number_of(rest, order.without(place))
     }
-  }
-}
-
-proof fn last_bell_is_left_out(bells: [Int], order: [Int], place: Int) {
-  require 0 <= place < order.size and bells.last() == order[place]
-  claim is_permutation(order, bells)
-    == is_permutation(order.without(place), bells[..bells.size - 1])
-
-  prove every bell: Int {
-    order.count_of(bell) - bells.count_of(bell)
-      == order.without(place).count_of(bell) - bells[..bells.size - 1].count_of(bell)
   }
 }
 
@@ -97,13 +79,8 @@ proof fn only_so_many_orders(rung: [[Int]], bells: [Int]) {
     prove orders[number_of(bells, order.bells)] == order.bells
   }
 
-  if orders.first_where(order => not rung.has(order)) is some(missing) {
-    prove every order in rung { orders.has(order) } by {
-      prove is_permutation(Order { bells: order }.bells, bells)
-    }
-
+  if orders.any(order => not rung.has(order)) {
     pigeonhole(rung, order => order, orders)
-    prove is_permutation(Order { bells: missing }.bells, bells)
   } else {
     pigeonhole(orders, order => order, rung)
   }
@@ -166,10 +143,6 @@ proof fn counts_decide(
 
   orders_are_counted(touch, moving, orders)
   only_so_many_orders(counts.keys(), moving)
-  prove every order, count in counts {
-    is_permutation(Order { bells: order }.bells, moving)
-      and times_rung(touch, Order { bells: order }) == count
-  }
 
   prove every order: Order {
     if is_permutation(order.bells, moving) and not counts.keys().has(order.bells) {
@@ -191,8 +164,5 @@ proof fn is_distinct(bells: [Int]) {
 
   prove every i in 0..bells.size {
     every j in 0..i { bells[i] != bells[j] }
-  } by {
-    prove bells == bells[..i] + bells[i..]
-    prove bells[..i].count_of(bells[j]) >= 1 and bells[i..].count_of(bells[i]) >= 1
   }
 }
