@@ -1,12 +1,8 @@
 # Notes
 
 ## Open questions about the spec
-- **Does a bell "change place" if it only moves in the change that opens the touch?** It's taken to.
-  `--check` leaves aside just the bells that have the same place in every round of the score.
-- **Are orders "possible" if a bell that never moves stands in their way?** They're taken to be. If
-  only the 3 of 12345 stays put, the others have 24 orders, and not just the 4 that can be reached.
-- **May a calling be in capitals?** It may not. Either case is allowed for the letters of a change,
-  but a calling has only `p`, `b` and `s`, and names and keywords have to match exactly.
+- **Should `--rows` print the `handstroke gap` line?** It does, just after the weights. The ticket says
+  that everything else stays as it is, but without the line the rows would ring differently (rule 8).
 
 ## Rules that must always hold
 1. A rope only pulls. It never pushes a bell up, and a slack one does nothing.
@@ -15,16 +11,18 @@
 4. No bell is asked to move more than one place from one round to the next, however they're written.
 5. A ringer goes by its last four strokes and no others.
 6. At the tower's own pace, heavy and light bells ring in the order asked for, and evenly once the
-   ringers have learned them.
+   ringers have learned them. They keep to a beat with a handstroke gap as closely as to a plain one.
 7. The striking errors are those of the blows that are heard in the audio.
 8. A score rings exactly as its `--rows` does, with the same summary, errors and audio.
 9. `--check` calls a touch true exactly when it is.
+10. Every blow is due one gap after the last, except that with `handstroke gap`, a handstroke round's
+    first blow is due two gaps after it. A score without that line is untouched by it.
 
 ## Other rules
 - A round is any order of the bells, which ringers would call a row. The first may be any order.
-- There's no beat of silence before a handstroke round. Every blow is due one gap after the last.
 - A ringer aims every swing to fit the shortest time that the score ever gives its bell. So a change
-  near the end makes for harder pulls from the start.
+  near the end makes for harder pulls from the start. It never allows more than a plain round's time,
+  with or without a handstroke gap.
 - The tower's own gap is never under 180 ms, however light its bells are.
 - A gap that's too short for the bells isn't refused. They fall behind, the summary counts the rounds
   that didn't sound in order, and the exit code is 0.
@@ -53,3 +51,9 @@
   toward it, but are never refused for it, so the `--rows` of any score can be read back.
 - `--rows` and `--check` refuse a score with a mistake, with exit 1. `--help` still wins over them.
 - Of the rounds that tie for most frequent, `--check` gives the one that's first rung in the touch.
+- `--check` leaves aside just the bells that have the same place in every round of the score. So a bell
+  that only moves in the change that opens the touch counts as changing place.
+- An order is possible even if a bell that never moves stands in its way. If only the 3 of 12345 stays
+  put, the others have 24 orders, and not just the 4 that can be reached.
+- A calling has only `p`, `b` and `s`, in lower case. Names and keywords have to match exactly, and so
+  do both words of `handstroke gap`.
