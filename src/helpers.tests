@@ -2,8 +2,9 @@
 import ./score { Score, Weights }
 
 // Each number picks the pairs that swap in one change, with a bit for each.
-pub fn score_of(weights: Weights, changes: [u16]) -> Score {
+pub fn score_of(weights: Weights, changes: [u16], has_handstroke_gap: Bool = false) -> Score {
   var score = Score.new(weights), round = List.filled_by(weights.size, i => i + 1)
+  score.has_handstroke_gap = has_handstroke_gap
   score.add_round(round)
   for change in changes {
     var place = 0

@@ -1,4 +1,5 @@
-// What the tower is asked to ring: the bells' weights, and the order wanted for each round.
+// What the tower is asked to ring: the bells' weights, the order wanted for each round, and whether
+// to leave a gap before each handstroke.
 
 must not panic
 
@@ -27,7 +28,11 @@ BadRound is Shown {
 }
 
 // Each round lists the bells' numbers in the order that they should strike.
-pub type Score { pub readonly weights: Weights, pub readonly rounds: List<List<Int>> }
+pub type Score {
+  pub readonly weights: Weights,
+  pub readonly rounds: List<List<Int>>,
+  pub has_handstroke_gap: Bool = false,  // a beat of silence before rounds 3, 5, 7 and so on
+}
   claim every round in @rounds { has_each_bell_once(round, @weights.size) }
   claim every round in @rounds { round.size == @weights.size }
   claim every i in 1..@rounds.size { is_change(@rounds[i - 1], @rounds[i]) }

@@ -36,9 +36,16 @@ fn slowest_ms(score: Score, time: Int) -> Int {
   time.ceil_div(tick_for(score.weights.max() else panic("a tower has bells")))
 }
 
-// The blows fall one gap apart, place after place and round after round.
+// The blows fall one gap apart, place after place and round after round. A handstroke gap is one
+// more after each pair of rounds.
 spec fn beat(score: Score, start: Int, gap: Int, round: Int, place: Int) -> Int {
-  start + (round * score.weights.size + place) * gap
+  silences = if score.has_handstroke_gap { round / 2 } else { 0 }
+  start + (round * score.weights.size + place + silences) * gap
+}
+
+// Whether a beat of silence comes before this round. Rounds count from 0, so even ones are at hand.
+spec fn follows_silence(score: Score, round: Int) -> Bool {
+  score.has_handstroke_gap and round > 0 and round % 2 == 0
 }
 
 // Returns when each of a bell's blows is due.
@@ -55,13 +62,14 @@ fn due_times(score: Score, bell: Int, start: Int, gap: Gap) -> List<Int> {
 
   // No bell is asked to swing more than a gap sooner or later than it does in plain rounds.
   claim every i in 1..result.size {
-    (score.weights.size - 1) * gap <= result[i] - result[i - 1] <= (score.weights.size + 1) * gap
+    plain = score.weights.size * gap + if follows_silence(score, i) { gap } else { 0 }
+    plain - gap <= result[i] - result[i - 1] <= plain + gap
   }
 
-  List.filled_by(
-    score.rounds.size,
-    i => start + (i * score.weights.size + score.place(i, bell)) * gap,
-  )
+  List.filled_by(score.rounds.size, i => {
+    silent_beats = if score.has_handstroke_gap { i / 2 } else { 0 }
+    start + (i * score.weights.size + silent_beats + score.place(i, bell)) * gap
+  })
 }
 
 // One bell, and all that belongs to it.
@@ -133,7 +141,8 @@ pub fn ring(score: Score, gap: Gap) -> Ringing {
     every place, bell in round { result.due(bell, i) == beat(score, start, gap, i, place) }
   }
 
-  // So whoever follows the score finds each blow due one gap after the last, even between rounds.
+  // So whoever follows the score finds each blow due one gap after the last, even between rounds,
+  // but for the first after a handstroke gap, which is due two gaps after it.
   claim every i, round in score.rounds {
     every place in 1..round.size {
       result.due(round[place], i) == result.due(round[place - 1], i) + gap
@@ -142,7 +151,8 @@ pub fn ring(score: Score, gap: Gap) -> Ringing {
 
   claim every i in 1..score.rounds.size {
     if score.rounds[i - 1].last() is some(last) {
-      result.due(score.rounds[i][0], i) == result.due(last, i - 1) + gap
+      result.due(score.rounds[i][0], i)
+        == result.due(last, i - 1) + if follows_silence(score, i) { 2 * gap } else { gap }
     }
   }
 
