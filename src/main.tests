@@ -286,7 +286,8 @@ test "a mistake in a method is refused with its line and the reason" with scenar
 
 test "a score rings exactly as its rows do" with scenarios {
   with_tool(() => {
-    score = "weights 0.020 0.01 0.3\nmethod m 3 3.1 bob 123\n2 1 3\nrepeat 1\nring m pb\nring m"
+    score = "weights 0.020 0.01 0.3\nmethod m 3 3.1 bob 123\n{each("", "handstroke gap\n")}"
+      + "2 1 3\nrepeat 1\nring m pb\nring m"
     rows = run_command("--rows", input: score).stdout
     short = run_command("--audio a.wav --errors a.csv", input: score)
     expect short.stdout.starts_with("12 rounds on 3 bells")
@@ -326,5 +327,51 @@ test "--check says whether a touch is true, and a false one can still be rung" w
       """
     expect run_command("--check", input: spliced)
       == checked(72, "no", "no, 51738264 is in rounds 31 71")
+  })
+}
+
+test "a handstroke gap is one gap of the pace that's set, and errors are measured from it"
+    with scenarios {
+  with_tool(() => {
+    score = "weights 4 6 9\nhandstroke gap  # as in most towers\n123\n123\n213\n231\n321\n"
+    expect run_command("--gap 600 --errors e.csv", input: score).exit_code == 0
+    expect read_file("e.csv") == """
+      round,place,bell,stroke,pull_newtons,pause_ms,due_ms,struck_ms,error_ms
+      1,1,1,hand,5.8860,1104,1641,1638,-3
+      1,2,2,hand,8.8290,1666,2241,2238,-3
+      1,3,3,hand,13.2435,2226,2841,2838,-3
+      2,1,1,back,5.8860,1007,3441,3447,6
+      2,2,2,back,8.8290,953,4041,4047,6
+      2,3,3,back,13.2435,894,4641,4648,7
+      3,1,2,hand,5.3517,912,5841,5841,0
+      3,2,1,hand,3.6023,2171,6441,6442,1
+      3,3,3,hand,7.9807,1449,7041,7042,1
+      4,1,2,back,4.4145,778,7641,7646,5
+      4,2,3,back,6.6217,107,8241,8247,6
+      4,3,1,back,2.9430,1445,8841,8845,4
+      5,1,3,hand,8.1541,806,10041,10041,0
+      5,2,2,hand,5.4807,2072,10641,10641,0
+      5,3,1,hand,3.6742,1532,11241,11241,0
+
+      """
+  })
+}
+
+test "a handstroke gap makes no difference to --check" with scenarios {
+  with_tool(() => {
+    score = grandsire.replace("method", "handstroke gap\nmethod") + "ring grandsire pb 6\n"
+    expect run_command("--check", input: score)
+      == checked(120, "yes", "no, 213546 is in rounds 9 69")
+  })
+}
+
+test "a mistake in a handstroke gap is refused with its line and the reason" with scenarios {
+  with_tool(() => {
+    expect run_command("", input: "weights 4 6 9\n123\nhandstroke gap\n213\n")
+      == refused(1, "line 3: \"handstroke gap\" has to come before the first round")
+    expect run_command("", input: "weights 4 6 9\nhandstroke gap\n\nhandstroke gap\n123\n")
+      == refused(1, "line 4: there's already a handstroke gap")
+    expect run_command("", input: "weights 4 6 9\nhandstroke gap 2\n123\n")
+      == refused(1, "line 2: expected \"handstroke gap\"")
   })
 }

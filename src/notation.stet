@@ -1,6 +1,7 @@
 // Reads and writes a score, as text such as this:
 //
 //   weights 4.5 6 8 11.25   # in kilograms, from bell 1
+//   handstroke gap
 //   1234
 //   2 1 4 3
 //   repeat 2
@@ -31,12 +32,15 @@ pub type Mistake =
   | no_method(Text)
   | bad_calling(Text)
   | bad_touch(touch.BadTouch)
+  | late_gap
+  | second_gap
 
 // What begins a line that isn't a typed round.
 pub table Keyword | operands: Str {
   method          | "NAME STAGE NOTATION [bob NOTATION] [single NOTATION]"
   ring            | "NAME [CALLING [TIMES]]"
   repeat          | "N"
+  handstroke      | "gap"
 }
 
 BadScore is Shown {
@@ -66,6 +70,8 @@ Mistake is Shown {
       :no_method(name) => "there's no method called \"{name}\" above this line"
       :bad_calling(word) => "\"{word}\" isn't a calling, which has p, b or s for each lead"
       :bad_touch(reason) => "{reason}"
+      :late_gap => "\"handstroke gap\" has to come before the first round"
+      :second_gap => "there's already a handstroke gap"
     }
   }
 }
@@ -150,7 +156,7 @@ spec fn line_gives(words: [Str], before: [List<Int>], after: [List<Int>]) -> Boo
   word = words.first() else return false
   match Keyword.from_name(word) {
     none => parse_round(words) returns round and after == before + [round]
-    some(:method) => after == before
+    some(:method | :handstroke) => after == before
     some(:ring) => touch.is_continued(before, after)
     some(:repeat) => words.size == 2
       and parse_count(words[1]) returns times
@@ -226,6 +232,7 @@ fn add_line(edit parsed: Score?, edit methods: Methods, words: [Str]) fails Mist
       some(:method) => add_method(edit methods, words[1..], so_far.weights.size)
       some(:ring) => add_ring(edit so_far, methods, words[1..])
       some(:repeat) => add_repeat(edit so_far, words[1..])
+      some(:handstroke) => add_handstroke_gap(edit so_far, words[1..])
     }
   } else {
     parsed = Score.new(parse_weights(words))
@@ -288,6 +295,13 @@ fn add_repeat(edit so_far: Score, operands: [Str]) fails Mistake {
   touch.repeat(edit so_far, times) catch reason { fail :bad_touch(reason) }
 }
 
+fn add_handstroke_gap(edit so_far: Score, operands: [Str]) fails Mistake {
+  ["gap"] = operands else fail :malformed(:handstroke)
+  if so_far.has_handstroke_gap { fail :second_gap }
+  if not so_far.rounds.is_empty() { fail :late_gap }
+  so_far.has_handstroke_gap = true
+}
+
 // A number that's too large to hold is still a count, and is refused for the rounds that it adds.
 fn parse_count(word: Str) -> Count fails Mistake {
   number = word.parse_size_clamped() else fail :bad_count(word)
@@ -327,6 +341,7 @@ pub fn write(score: Score) -> Text {
   }
 
   text.add("\n")
+  if score.has_handstroke_gap { text.add("handstroke gap\n") }
   for round in score.rounds { text.add("{symbols.spell(round)}\n") }
   text
 }

@@ -127,8 +127,12 @@ test "a score is written with capital symbols, and weights without trailing zero
     == "weights 0.01 4.5 8 10 100 20000 1.001 1 1 1 1\n1234567890E\n213456789E0\n"
 }
 
-test "a score that's written out reads back the same" (weights: Weights, changes: [u16]) {
-  original = score_of(weights, changes)
+test "a score that's written out reads back the same" (
+  weights: Weights,
+  changes: [u16],
+  has_handstroke_gap: Bool,
+) {
+  original = score_of(weights, changes, has_handstroke_gap)
   expect parse(write(original)) == original
 }
 
@@ -240,4 +244,38 @@ test "a ring can't take a score past 100,000 rounds, but may end early just in t
     4,
     :bad_touch(:too_long),
   )
+}
+
+test "a handstroke gap may come anywhere between the weights and the first round" {
+  line = each("handstroke gap", " handstroke \t gap\r", "handstroke gap# as in most towers")
+  opening = each("{line}\nmethod m 2 x", "method m 2 x\n\n{line}\n# 21")
+  expect write(parse("weights 1 2\n{opening}\n12\nrepeat 1\nring m"))
+    == "weights 1 2\nhandstroke gap\n12\n12\n21\n12\n"
+}
+
+test "a handstroke gap in a comment or a method's name asks for nothing" {
+  score = parse("weights 1 2\n# handstroke gap\nmethod handstroke 2 x\n12\nring handstroke")
+  expect not score.has_handstroke_gap
+}
+
+test "a handstroke gap is refused anywhere else or a second time, and isn't a round" {
+  expect parse("handstroke gap\nweights 1 2\n12") fails :bad_line(1, :no_weights)
+  expect parse("weights 1 2\n12\nhandstroke gap\n21") fails :bad_line(3, :late_gap)
+  between = each("", "method m 2 x", "12")
+  expect parse("weights 1 2\nhandstroke gap\n{between}\nhandstroke gap") fails :bad_line(
+    4,
+    :second_gap,
+  )
+  expect parse("weights 1 2\nhandstroke gap") fails :no_rounds
+  expect parse("weights 1 2\nhandstroke gap\nrepeat 1") fails :bad_line(
+    3,
+    :bad_touch(:no_round_before),
+  )
+}
+
+test "a handstroke gap is refused with a word missing, different or added" {
+  rest = each("", "# gap", "Gap", "gaps", "2", "gap 2", "gap gap", "long gap")
+  expect parse("weights 1 2\nhandstroke {rest}\n12") fails :bad_line(2, :malformed(:handstroke))
+  line = each("gap", "Handstroke gap", "backstroke gap", "handstrokegap", "no handstroke gap")
+  expect parse("weights 1 2\n{line}\n12") fails :bad_line(2, :not_a_bell(_))
 }

@@ -71,12 +71,14 @@ fn Model.ring(self, edit rounds: List<List<Int>>, calling: [Letter]?) {
 test "any mixture of lines gives the model's rounds, and so does the score that's written out" (
   models: (Model, Model),
   has_cover: Bool,
+  has_handstroke_gap: Bool,
   opening: u8,
   lines: Lines,
 ) {
   bells = max(models.0.stage, models.1.stage) + if has_cover { 1 } else { 0 }
   var rounds: List<List<Int>> = [changed(List.filled_by(bells, i => i + 1), bells, opening)]
   var text = "weights{" 1".repeat(bells)}\n{models.0.line(false)}"
+  if has_handstroke_gap { text.add("handstroke gap\n") }
   text.add("{rounds[0].map(bell => "{bell}").join("")}\n{models.1.line(true)}")
   for line in lines {
     last = rounds[rounds.size - 1]
@@ -102,6 +104,6 @@ test "any mixture of lines gives the model's rounds, and so does the score that'
   }
 
   score = notation.parse(text)
-  expect score.rounds == rounds
+  expect score.rounds == rounds and score.has_handstroke_gap == has_handstroke_gap
   expect notation.parse(notation.write(score)) == score
 }
