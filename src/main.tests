@@ -184,17 +184,20 @@ type LightTower = List<LightBell> where 2 <= it.size <= 5
 test "the errors follow the score, and the audio is their blows and nothing else" (
   weights: LightTower,
   changes: [u16; 3],
+  has_handstroke_gap: Bool,
 ) with scenarios {
   set_time_limit(120s)
   score = score_of(weights.map(grams => grams), changes)
   text = "weights {weights.map(grams => "{grams / 1000}.{(grams % 1000).zero_pad(3)}").join(" ")}\n"
+    + (if has_handstroke_gap { "handstroke gap\n" } else { "" })
     + score.rounds.map(round => round.map(bell => "{bell}").join(" ")).join("\n")
   with_tool(() => {
     (rows, samples) = ring_to_files(text)
     expect rows.map(row => row.bell) == score.rounds.flat_map(round => round)
     for i, row in rows {
       expect (row.round, row.place) == (i / weights.size + 1, i % weights.size + 1)
-      expect row.due == rows[0].due + i * tower.natural_gap(score)
+      silences = if has_handstroke_gap and row.round >= 3 { 1 } else { 0 }
+      expect row.due == rows[0].due + (i + silences) * tower.natural_gap(score)
       expect row.error == row.struck - row.due
     }
 
@@ -373,5 +376,72 @@ test "a mistake in a handstroke gap is refused with its line and the reason" wit
       == refused(1, "line 4: there's already a handstroke gap")
     expect run_command("", input: "weights 4 6 9\nhandstroke gap 2\n123\n")
       == refused(1, "line 2: expected \"handstroke gap\"")
+  })
+}
+
+fn summary_of(score: Str) -> Text {
+  result = run_command("", input: score)
+  expect result.exit_code == 0 and result.stderr == ""
+  result.stdout
+}
+
+test "the summary tells of a handstroke gap, which is made by pausing for longer" with scenarios {
+  with_tool(() => {
+    weights = "weights 4 5 6 8 11 15\n"
+    course = "method plain 6 x16x16x16,12\n123456\nrepeat 7\nring plain\nrepeat 2\n"
+    expect summary_of(weights + course) == """
+      70 rounds on 6 bells, with 209 ms between blows
+
+                    pull at  pull at    pause to  pause to  pause to    mean  worst
+      bell  weight     hand     back  go earlier      stay  go later   error  error
+         1    4 kg    3.7 N    2.9 N      147 ms    330 ms    566 ms  0.4 ms   6 ms
+         2    5 kg    4.6 N    3.7 N      111 ms    295 ms    531 ms  0.9 ms   7 ms
+         3    6 kg    5.8 N    4.8 N       96 ms    280 ms    517 ms  0.7 ms   6 ms
+         4    8 kg    9.1 N    7.8 N       99 ms    286 ms    519 ms  0.7 ms   6 ms
+         5   11 kg   15.5 N   13.5 N      104 ms    291 ms    523 ms  0.6 ms   7 ms
+         6   15 kg   26.5 N   22.4 N      111 ms    289 ms    530 ms  0.4 ms   7 ms
+
+      """
+    expect summary_of("{weights}handstroke gap\n{course}") == """
+      70 rounds on 6 bells, with 209 ms between blows and a handstroke gap
+
+                    pull at  pull at    pause to  pause to  pause to    mean  worst
+      bell  weight     hand     back  go earlier      stay  go later   error  error
+         1    4 kg    3.7 N    2.9 N      273 ms    374 ms    691 ms  0.4 ms   6 ms
+         2    5 kg    4.6 N    3.7 N      237 ms    339 ms    657 ms  1.0 ms   7 ms
+         3    6 kg    5.8 N    4.8 N      222 ms    323 ms    642 ms  0.5 ms   6 ms
+         4    8 kg    9.1 N    7.8 N      225 ms    330 ms    645 ms  0.3 ms   6 ms
+         5   11 kg   15.5 N   13.5 N      229 ms    335 ms    649 ms  0.5 ms   7 ms
+         6   15 kg   26.5 N   22.4 N      237 ms    333 ms    656 ms  0.5 ms   7 ms
+
+      """
+  })
+}
+
+test "heavy bells leave a handstroke gap at the tower's own pace" with scenarios {
+  with_tool(() => {
+    score = """
+      weights 250 270 300 350 450 520 700 1000
+      method little 8 x18x14,12
+      handstroke gap
+      12345678
+      repeat 7
+      ring little
+      """
+    expect summary_of(score) == """
+      64 rounds on 8 bells, with 300 ms between blows and a handstroke gap
+
+                      pull at   pull at    pause to  pause to  pause to    mean  worst
+      bell   weight      hand      back  go earlier      stay  go later   error  error
+         1   250 kg   217.0 N   183.9 N      520 ms    592 ms   1120 ms  1.1 ms  13 ms
+         2   270 kg   234.1 N   198.7 N      446 ms    620 ms   1047 ms  1.0 ms  12 ms
+         3   300 kg   259.9 N   220.7 N      413 ms    586 ms   1015 ms  0.9 ms  13 ms
+         4   350 kg   303.9 N   257.5 N      363 ms    538 ms    968 ms  0.9 ms  13 ms
+         5   450 kg   451.3 N   375.8 N      358 ms    523 ms    962 ms  0.8 ms  13 ms
+         6   520 kg   570.9 N   488.3 N      363 ms    533 ms    966 ms  0.8 ms  14 ms
+         7   700 kg   937.4 N   822.9 N      372 ms    542 ms    974 ms  0.6 ms  14 ms
+         8  1000 kg  1738.3 N  1469.6 N      386 ms    531 ms    988 ms  0.8 ms  15 ms
+
+      """
   })
 }

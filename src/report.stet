@@ -13,7 +13,9 @@ pub fn summary(score: Score, ringing: Ringing) -> Text {
   for i, blows in ringing.blows { rows.push(bell_row(score, i + 1, blows)) }
 
   var text = "{score.rounds.size.with_noun("round")} on {score.weights.size} bells, "
-  text.add("with {ringing.gap} ms between blows\n\n")
+  text.add("with {ringing.gap} ms between blows")
+  if score.has_handstroke_gap { text.add(" and a handstroke gap") }
+  text.add("\n\n")
   text.add(unicode.format_table(rows, List.filled(rows[0].size, unicode.Align.right)))
 
   spoiled = spoiled_rounds(score, ringing)
