@@ -1,5 +1,6 @@
 # A quarter peal of Grandsire Doubles, 1,260 changes, with the tenor covering.
 weights 4 5 6 8 11 15
+handstroke gap
 method grandsire 5 3,1.5.1.5.1 bob 3.1 single 3.123
 
 # The ringers learn their bells.

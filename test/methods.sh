@@ -47,5 +47,5 @@ for file in score rows; do
   "$PROGRAM" "$file" --errors "$file.csv" --audio /dev/stdout 2> "$file.summary" | cksum > "$file.sum"
 done
 
-grep -q '^1,270 rounds on 6 bells' score.summary
+grep -q '^1,270 rounds on 6 bells, with 209 ms between blows and a handstroke gap$' score.summary
 for part in summary csv sum; do cmp "score.$part" "rows.$part"; done

@@ -48,6 +48,17 @@ audio_ms=$(( ($(cat audio_size) - 44) / 96 ))
 [ "$audio_ms" -gt "$last_blow" ]
 [ "$audio_ms" -lt $((last_blow + 7000)) ]
 
+# With a handstroke gap it's struck as well. Rounds 3, 5, 7 and so on open two gaps after the blow
+# before, and the first two rounds are just as they were.
+head -n 33 errors.csv > opening
+sed '1a handstroke gap' peal | "$PROGRAM" --errors errors.csv > summary
+expect_good_striking 5041 2
+head -n 33 errors.csv | cmp - opening
+tail -n +2 errors.csv | cut -d, -f1-3 | cmp - wanted
+awk -F, '
+  NR > 2 && ($7 != due + ($2 == 1 && $4 == "hand" ? 360 : 180) || $9 != $8 - $7) { print; exit 1 }
+  { due = $7 }' errors.csv
+
 # Changes that begin after most of an hour of plain rounds are as even.
 hunting 1000 64 | "$PROGRAM" --errors errors.csv > summary
 expect_good_striking 1064 2
