@@ -83,7 +83,12 @@ pub fn parse(text: Str) -> Score fails BadScore {
   spec worded = text.lines().filter(line => has_words(line))
   claim if succeeds { is_built_by(result.weights, result.rounds, worded) }
 
-  // So if the rounds are all typed, there's one for each line. None is dropped, repeated or moved.
+  // It has a handstroke gap exactly when one of its lines asks for it.
+  claim if succeeds {
+    result.has_handstroke_gap == text.lines().any(line => asks_for_gap(line))
+  }
+
+  // If the rounds are all typed, there's one for each line. None is dropped, repeated or moved.
   claim if succeeds and are_typed(worded) { is_read_from(result, worded) }
 
   // Such a text is never refused if its lines spell out a score that keeps the rules.
@@ -103,6 +108,8 @@ pub fn parse(text: Str) -> Score fails BadScore {
     invariant if parsed is some(so_far) and are_typed(worded) {
       is_read_from(so_far, lines[..index].filter(each => has_words(each)))
     }
+
+    invariant has_gap(parsed) == lines[..index].any(each => asks_for_gap(each))
 
     words = words_in(line)
     if words.is_empty() { continue }
@@ -129,6 +136,12 @@ pub fn parse(text: Str) -> Score fails BadScore {
 }
 
 spec fn has_words(line: Str) -> Bool { words_in(line) returns _ and not words_in(line).is_empty() }
+
+spec fn asks_for_gap(line: Str) -> Bool {
+  has_words(line) and words_in(line) is ["handstroke", "gap"]
+}
+
+spec fn has_gap(parsed: Score?) -> Bool { parsed is some(so_far) and so_far.has_handstroke_gap }
 
 spec fn is_typed(words: [Str]) -> Bool { words is [word, ..] and Keyword.from_name(word) is none }
 
@@ -224,6 +237,20 @@ fn add_line(edit parsed: Score?, edit methods: Methods, words: [Str]) fails Mist
   claim if succeeds { is_step(words, old parsed, parsed) }
   claim every score: Score {
     if is_next_line(score, old parsed, words) { succeeds }
+  }
+
+  // Only `handstroke gap` gives a score the gap, and no line takes it away.
+  claim if succeeds {
+    has_gap(parsed) == (has_gap(old parsed) or words is ["handstroke", "gap"])
+  }
+
+  // It's accepted just once, between the weights and the first round, and with just those words.
+  claim if words[0] == "handstroke" {
+    succeeds
+      == (words is [_, "gap"]
+        and old parsed is some(before)
+        and before.rounds.is_empty()
+        and not before.has_handstroke_gap)
   }
 
   if edit parsed is some(so_far) {

@@ -31,7 +31,7 @@ pub fn Blow.error(self) -> Int? { (try @struck) - @due }
 // All but the memory is about the stroke in hand.
 pub type Ringer {
   memory: Memory,
-  stroke: Stroke,
+  pub readonly stroke: Stroke,
   plan: Plan,
   phase: Phase = :pausing,
   paused_at: Int,

@@ -1,5 +1,5 @@
 // Rings a score. All of the bells advance together, and their ringers follow one beat.
-import ./bell { Bell, tick_for }
+import ./bell { Bell, Stroke, tick_for }
 import ./ringer { Blow, Ringer }
 import ./score { Score }
 import ./tables { fixed }
@@ -75,6 +75,12 @@ fn due_times(score: Score, bell: Int, start: Int, gap: Gap) -> List<Int> {
 // One bell, and all that belongs to it.
 type Station { number: Int, bell: Bell, ringer: Ringer, dues: List<Int>, blows: List<Blow> = [] }
   claim @blows.size <= @dues.size and every i, blow in @blows { blow.due == @dues[i] }
+  claim @ringer.stroke == stroke_in(@blows.size)
+  claim every i, blow in @blows { blow.stroke == stroke_in(i) }
+
+spec fn stroke_in(round: Int) -> Stroke {
+  if round % 2 == 0 { :hand } else { :back }
+}
 
 fn Station.new(score: Score, number: Int, gap: Gap) -> Station {
   bell = Bell.new(score.weights[number - 1])
@@ -153,6 +159,14 @@ pub fn ring(score: Score, gap: Gap) -> Ringing {
     if score.rounds[i - 1].last() is some(last) {
       result.due(score.rounds[i][0], i)
         == result.due(last, i - 1) + if follows_silence(score, i) { 2 * gap } else { gap }
+    }
+  }
+
+  // The silence comes as the bells are really pulled: before each handstroke, and never a
+  // backstroke.
+  claim every blows in result.blows {
+    every i in 1..blows.size {
+      follows_silence(score, i) == (score.has_handstroke_gap and blows[i].stroke is :hand)
     }
   }
 
