@@ -30,3 +30,27 @@ NOTES.md allows the first two, but they could hurt a user.
 3. **Lines that end in a bare CR are read as one line.** A whole score like that is refused. But in an
    otherwise normal one, `123 # a<CR>213<CR>231` silently loses two rounds to the comment. Such files
    are rare, and nothing promises to read them.
+
+## 2027-01-09, a second look, where the first didn't go
+No bug was found. The three points above still stand, and there's no new one.
+
+### What was tried, on the built program
+- **The summary.** Every cell, and the count of rounds out of order, was worked out again from the CSV
+  for 16,700 scores, and matched. 4,000 were at 0.3 to 1.1 times the tower's own gap, 600 at gaps of
+  6 to 60 s, and 100 had 4,000 rounds. None had a silent blow or a stray.
+- **Evenness, by search.** 80 searches of 900 steps each altered weights and changes to make the beat as
+  uneven as they could. The worst after eight rounds was 5 ms, with the handstroke gap or without. That's
+  just what README.md and the tests allow, and was reached on towers with bells near 20 tonnes.
+- **Known methods.** Plain courses of Stedman, Cambridge, Bristol, Kent, Grandsire and Plain Bob, on 4 to
+  16 bells, came round true at their usual lengths. So did the 120 of Plain Bob Doubles.
+- **Audio.** Each bell's pitch was measured on seven towers, with unsorted, tied and extreme weights, and
+  made a major scale. A WAV file of 4.29 GB had the right sizes in its header, and one more round was
+  refused. One core wrote the same bytes as four.
+- **Large text.** Two million typed rounds, 100,000 methods, 99,999 `repeat` lines, a lead of 200,000
+  changes, a calling of five million letters and a line of 20 MB were each read or refused within 2 s.
+- **Lookalikes.** Weights such as `4,5`, `1,000` and `10-2-14`, an `O` for a `0`, a no-break space, UTF-16
+  and a WAV file as the score were all refused, and never misread.
+- **Options.** Empty, repeated and missing values, `-`, folders, and names of 255 bytes or in bad UTF-8.
+- **Streams and several runs.** A terminal, a socket and non-blocking pipes all worked. Four runs that
+  wrote one WAV file at once always left a whole one. Replacing or moving the score during a run did no
+  harm. Ctrl-C during the audio kept the old file, and the next run removed the hidden partial one.
