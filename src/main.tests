@@ -445,3 +445,18 @@ test "heavy bells leave a handstroke gap at the tower's own pace" with scenarios
       """
   })
 }
+
+fn holds_a_score(name: Str) -> CommandResult {
+  refused(2, "\"{name}\" holds a score, so an output can't replace it")
+}
+
+test "an output doesn't replace a score that's piped in, or another score" with scenarios {
+  with_tool(() => {
+    touch = "# My own touch\n\nweights 4 6 9\n123\n213\n231\n"
+    scenarios.write_file("touch.txt", touch)
+    expect run_command("{each("", "score")} {each("--errors", "--audio")} touch.txt", input: touch)
+      == holds_a_score("touch.txt")
+    expect run_command("touch.txt --rows")
+      == CommandResult { stdout: "weights 4 6 9\n123\n213\n231\n" }
+  })
+}
