@@ -1,4 +1,5 @@
 // These tests run the real main on a simulated machine.
+import file_details
 import math { tau }
 import server/scenarios { CommandResult, read_file, read_file_bytes, run_command, start_command }
 import ./helpers { score_of }
@@ -458,5 +459,66 @@ test "an output doesn't replace a score that's piped in, or another score" with 
       == holds_a_score("touch.txt")
     expect run_command("touch.txt --rows")
       == CommandResult { stdout: "weights 4 6 9\n123\n213\n231\n" }
+  })
+}
+
+// What a file may have before its first word, which may be far more than is read at once.
+type Filler = blanks(u16) | blank_lines(u16) | comment(u16) | comment_about_weights
+
+table Opening    | text: Str                    | is_score: Bool {
+  good_score     | "weights 1 2\n12\n"          | true
+  with_mistakes  | "weights\t0 kg\n1\n"         | true
+  one_word       | "weights"                    | true
+  then_a_comment | "weights# to come"           | true
+  nothing        | ""                           | false
+  cut_short      | "weight"                     | false
+  longer_word    | "weights,bell\n4,1\n"        | false
+  capitals       | "Weights 1 2\n12\n"          | false
+  later_word     | "my weights\nweights 1 2\n"  | false
+  errors         | "round,place,bell\n1,1,1\n"  | false
+  audio          | "RIFF\u{0}\u{0}#\nweights 1" | false
+}
+
+data OldFile { has_mark: Bool, fillers: [Filler; 3], opening: Opening }
+
+fn OldFile.text(self) -> Text {
+  fillers = @fillers.map(filler => match filler {
+    :blanks(count) => " \t".repeat(count)
+    :blank_lines(count) => "\n\r\n".repeat(count)
+    :comment(size) => "#{"é".repeat(size)}\n"
+    :comment_about_weights => "# weights 1 2\r\n"
+  })
+
+  "{if @has_mark { "\u{feff}" } else { "" }}{fillers.join("")}{@opening.text}"
+}
+
+fn make_link(name: Str, target: Str) {
+  scenarios.main_host().run_function(() => {
+    file_details.make_symlink(system.any_path(target), "./{name}")
+  })
+}
+
+const small_score = "weights 0.01 0.01\n12\n"
+
+test "an output replaces a file exactly when its first word isn't weights" (
+  old_file: OldFile,
+  is_audio: Bool,
+  is_linked: Bool,
+) with scenarios {
+  set_time_limit(120s)
+  with_tool(() => {
+    scenarios.write_file("old", old_file.text())
+    make_link("link", "old")
+    name = if is_linked { "link" } else { "old" }
+    (audio, errors) = if is_audio { (name, "new") } else { ("new", name) }
+    result = run_command("--audio {audio} --errors {errors}", input: small_score)
+    if old_file.opening.is_score {
+      expect result == holds_a_score(name)
+      expect read_file("old") == old_file.text() and read_file_bytes("new") is none
+    } else {
+      expect result == run_command("--audio a.wav --errors e.csv", input: small_score)
+      expect read_file_bytes("old") is some(written)
+        and read_file_bytes(if is_audio { "a.wav" } else { "e.csv" }) == written
+    }
   })
 }
