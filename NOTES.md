@@ -1,8 +1,8 @@
 # Notes
 
 ## Open questions about the spec
-- **Should `--rows` print the `handstroke gap` line?** It does, just after the weights. The ticket says
-  that everything else stays as it is, but without the line the rows would ring differently (rule 8).
+- **May an output replace a file that can be written but not read?** It's refused with exit 3, unless
+  it's empty. Other files are meant to be replaced, but this one might hold a score (rule 11).
 
 ## Rules that must always hold
 1. A rope only pulls. It never pushes a bell up, and a slack one does nothing.
@@ -17,6 +17,7 @@
 9. `--check` calls a touch true exactly when it is.
 10. Every blow is due one gap after the last, except that with `handstroke gap`, a handstroke round's
     first blow is due two gaps after it. A score without that line is untouched by it.
+11. No output changes a file that holds a score.
 
 ## Other rules
 - A round is any order of the bells, which ringers would call a row. The first may be any order.
@@ -38,8 +39,9 @@
 - An output can't be the score's file or the other output's. A file is written whole or not at all,
   and the errors come first, so they're kept if the audio then fails. That includes audio that's too
   long or that names the errors' new file, which is only refused once the score has been rung.
-- An output may replace any other file that holds a score. So `cat score | belltower --errors score`
-  loses the score, since a pipe doesn't say where its bytes came from.
+- An output is looked at again just before it's written. If a score was saved there during the ringing,
+  it's refused then, with exit 2. A standard stream that leads to a score's file counts as that file.
+- An old output is read only as far as its first word, but all the way through any comments before it.
 - The summary never joins an output. If outputs take both standard output and standard error, it's
   left out. A terminal or another device is shared, though.
 - A score that's redirected from a file is kept from being replaced, just as a named one is.
@@ -49,6 +51,7 @@
   the line continued from. That lead still ends early if it reaches the score's first round.
 - The limit of 100,000 rounds counts what a line really adds, after any early end. Typed rounds count
   toward it, but are never refused for it, so the `--rows` of any score can be read back.
+- `--rows` prints any `handstroke gap` just after the weights.
 - `--rows` and `--check` refuse a score with a mistake, with exit 1. `--help` still wins over them.
 - Of the rounds that tie for most frequent, `--check` gives the one that's first rung in the touch.
 - `--check` leaves aside just the bells that have the same place in every round of the score. So a bell

@@ -29,8 +29,21 @@ Options is cli.Cli {
   score as "SCORE", audio as "--audio FILE", errors as "--errors FILE", gap as "--gap MS"
 }
 
-type Failure = bad_score(Text) | read_failed(Text) | same_file | write_failed(Text)
+type Failure =
+  | bad_score(Text)
+  | read_failed(Text)
+  | same_file
+  | holds_score(Text)
+  | write_failed(Text)
+
 type Stream = stdout | stderr
+
+// No file is written unless the latest look at it found no score there.
+claim before io.save_or_print(out, _) {
+  out is some(path) and last holds_score(path) returned false
+}
+
+claim never uses files except [files.read, io.save_or_print]
 
 fn run(options: Options) fails Failure {
   (input, redirected) = read_score(options.score) catch e { fail :read_failed("{e}") }
@@ -43,15 +56,21 @@ fn run(options: Options) fails Failure {
   check_distinct(options.errors, options.audio)
   check_not_redirected(options.audio, redirected)
   check_not_redirected(options.errors, redirected)
+  check_not_score(options.audio)
+  check_not_score(options.errors)
 
   // Saving an output may replace a stream's file, so this has to be asked first.
   free_stream = first_free_stream(options) catch e { fail :write_failed("{e}") }
 
   ringing = tower.ring(score, options.gap else tower.natural_gap(score))
+
+  // A ringing can take minutes, in which someone may save a score under an output's name.
+  check_not_score(options.errors)
   if options.errors is some(file) { save_errors(file, score, ringing) }
 
   // Two names for one new file can only be recognized once it exists.
   check_distinct(options.errors, options.audio)
+  check_not_score(options.audio)
   if options.audio is some(file) { save_audio(file, score, ringing) }
 
   if free_stream is some(stream) { print(stream, report.summary(score, ringing)) }
@@ -79,6 +98,21 @@ fn check_distinct(first: cli.File?, second: cli.File?) fails Failure {
   (some(a), some(b)) = (first, second) else return
   is_same = io.is_same_file(a.path(), b.path()) catch e { fail :write_failed("{e}") }
   if is_same { fail :same_file }
+}
+
+// Keeps an output from replacing any score, whether or not it's the one that's being rung.
+fn check_not_score(output: cli.File?) fails Failure {
+  file = output else return
+  is_score = holds_score(file.path()) catch e { fail :write_failed("{e}") }
+  if is_score { fail :holds_score(file.text()) }
+}
+
+// Reading a pipe or a device would take its bytes or wait for them, so only a file is opened.
+fn holds_score(path: Path) -> Bool {
+  stat = io.stat(path) else return false
+  if stat.kind is not :file or stat.size == 0 { return false }
+  var reader = io.reader(path)
+  notation.begins_with_weights(() => reader.next())
 }
 
 // Finds a place for the summary where it won't become part of an output.
@@ -131,6 +165,8 @@ fn main() -> u8 {
       :bad_score(message) => report_error(1, message)
       :read_failed(message) => report_error(2, message)
       :same_file => report_error(2, "the score and each output need a file of their own")
+      :holds_score(name) =>
+        report_error(2, "\"{name}\" holds a score, so an output can't replace it")
       :write_failed(message) => report_error(3, message)
     }
   }

@@ -522,3 +522,24 @@ test "an output replaces a file exactly when its first word isn't weights" (
     }
   })
 }
+
+test "a file that can't be read isn't replaced, since it might hold a score" with scenarios {
+  with_tool(() => {
+    scenarios.main_host().run_function(() => file_details.chmod("score", 0o200))
+    expect run_command("{each("--errors", "--audio")} score", input: small_score)
+      == refused(3, "\"score\": access is denied")
+    expect read_file("score") == three_bells
+  })
+}
+
+test "a score that's saved while the tool is running isn't replaced" with scenarios {
+  with_tool(() => {
+    // The audio's turn comes once the errors have been synced.
+    scenarios.set_disk_fault(:slow(10s))
+    process = start_command("score --errors e.csv --audio late")
+    scenarios.wait(1s)
+    scenarios.write_file("late", small_score)
+    expect process.wait_for_exit(10m) == 2 and process.stderr() == holds_a_score("late").stderr
+    expect read_file("late") == small_score and read_file("e.csv") is not none
+  })
+}

@@ -49,9 +49,26 @@ done
 # Nor can it go into the score's own pipe, where nobody would read it.
 cat score | expect_exit 2 timeout 20 "$PROGRAM" --audio /dev/stdin
 
-# It can replace any other file.
+# Nor can it replace another score, or one that's piped in, or add to one by way of a stream.
 cp score other
-expect_exit 0 "$PROGRAM" --errors other --audio new.wav < score
+for option in --errors --audio; do
+  expect_exit 2 "$PROGRAM" score "$option" other
+  expect_text err 'holds a score'
+  for name in score link hard_link; do
+    cat score | expect_exit 2 "$PROGRAM" "$option" "$name"
+    expect_text err 'holds a score'
+  done
+
+  expect_exit 2 sh -c '"$PROGRAM" score "$1" /dev/stdout >> other' sh "$option"
+  expect_text err 'holds a score'
+  cmp score original
+  cmp other original
+done
+
+# It can replace any other file, and doesn't read far into one, even if that's all one line.
+echo 'my weights' > other
+truncate -s 1T new.wav
+expect_exit 0 timeout 20 "$PROGRAM" --errors other --audio new.wav < score
 expect_text other 'round,place,bell'
 
 # Errors that go to standard output are just what a file would have.
