@@ -543,3 +543,13 @@ test "a score that's saved while the tool is running isn't replaced" with scenar
     expect read_file("late") == small_score and read_file("e.csv") is not none
   })
 }
+
+test "a bare carriage return ends a line and its comment, and counts as a line" with scenarios {
+  with_tool(() => {
+    score = each("weights 4 6 9\n123 # a\r213\r231\n", "weights 4 6 9\r123\r213\r231\r")
+    expect run_command("--rows", input: score)
+      == CommandResult { stdout: "weights 4 6 9\n123\n213\n231\n" }
+    expect run_command("--check", input: "weights 4 6 9\r\n123\r213\r\n312\r")
+      == refused(1, "line 4: bell 3 can't move from place 3 to place 1 in one change")
+  })
+}
