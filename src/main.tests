@@ -463,7 +463,12 @@ test "an output doesn't replace a score that's piped in, or another score" with 
 }
 
 // What a file may have before its first word, which may be far more than is read at once.
-type Filler = blanks(u16) | blank_lines(u16) | comment(u16) | comment_about_weights
+type Filler =
+  | blanks(u16)
+  | blank_lines(u16)
+  | comment(u16)
+  | comment_about_weights
+  | ended_by_return
 
 table Opening    | text: Str                    | is_score: Bool {
   good_score     | "weights 1 2\n12\n"          | true
@@ -487,6 +492,7 @@ fn OldFile.text(self) -> Text {
     :blank_lines(count) => "\n\r\n".repeat(count)
     :comment(size) => "#{"é".repeat(size)}\n"
     :comment_about_weights => "# weights 1 2\r\n"
+    :ended_by_return => "# a\r"
   })
 
   "{if @has_mark { "\u{feff}" } else { "" }}{fillers.join("")}{@opening.text}"

@@ -40,13 +40,17 @@ test "damaged text is read or refused, without a panic" (position: u8, damage: T
 type Spelling = symbols | small_symbols | spaced_symbols | numbers
 
 // What may follow a round. The comments look like rounds, and `lines` is how many lines it ends.
-table Ending   | text: Str    | lines: Int {
-  newline      | "\n"         | 1
-  return_first | "\r\n"       | 1
-  indent       | " \t\n  "    | 1
-  comment      | "#12 # 21\n" | 1
-  blank_line   | "\n \r\n"    | 2
-  comment_line | "\n# 2 1\n"  | 2
+table Ending     | text: Str    | lines: Int {
+  newline        | "\n"         | 1
+  return_first   | "\r\n"       | 1
+  indent         | " \t\n  "    | 1
+  comment        | "#12 # 21\n" | 1
+  blank_line     | "\n \r\n"    | 2
+  comment_line   | "\n# 2 1\n"  | 2
+  bare_return    | "\r"         | 1
+  comment_return | " # 21\r"    | 1
+  two_returns    | "\r\r\n"     | 2
+  return_last    | "\n\r"       | 2
 }
 
 type Line { change: u16, spelling: Spelling, ending: Ending }
@@ -91,6 +95,44 @@ test "a score is read as it was written, however it's laid out" (
   rounds = rounds_for(weights, lines)
   parsed = parse("{written(weights, rounds, lines)}{last?.text else ""}")
   expect parsed.weights == weights and parsed.rounds == rounds
+}
+
+table LineEnding | text: Str {
+  lf             | "\n"
+  cr             | "\r"
+  cr_lf          | "\r\n"
+}
+
+// Every kind of line, of which some are mistakes in some places.
+table SampleLine | text: Str {
+  blank          | ""
+  comment        | "# 12"
+  gap            | "handstroke gap"
+  method         | "method m 2 x # dodging"
+  round          | "12"
+  changed        | "2 1 #"
+  repeat         | "repeat 2"
+  ring           | "ring m"
+}
+
+// Returns the score written out, or the mistake with its line.
+fn meaning(text: Str) -> Text {
+  write(parse(text)) catch e { "{e}" }
+}
+
+test "a score means the same whichever endings its lines have" (
+  lines: [(LineEnding, SampleLine)],
+  last: LineEnding?,
+) {
+  var mixed = "weights 1 2", plain = "weights 1 2"
+  for (ending, line) in lines {
+    // An empty line can't come between a CR and an LF, since those two make one ending.
+    if mixed.ends_with("\r") and ending is :lf { mixed.add(" ") }
+    mixed.add("{ending.text}{line.text}")
+    plain.add("\n{line.text}")
+  }
+
+  expect meaning("{mixed}{last?.text else ""}") == meaning(plain)
 }
 
 type Slip = left_out | doubled | extra | jumped
@@ -290,6 +332,7 @@ table Piece    | text: Str {
   form_feed    | "\u{c}"
   vertical_tab | "\u{b}"
   line_feed    | "\n"
+  bare_return  | "\r"
   mark         | "\u{feff}"
 }
 
