@@ -18,6 +18,7 @@
 10. Every blow is due one gap after the last, except that with `handstroke gap`, a handstroke round's
     first blow is due two gaps after it. A score without that line is untouched by it.
 11. No output changes a file that holds a score.
+12. A score means the same whichever endings its lines have.
 
 ## Other rules
 - A round is any order of the bells, which ringers would call a row. The first may be any order.

@@ -556,6 +556,6 @@ test "a bare carriage return ends a line and its comment, and counts as a line" 
     expect run_command("--rows", input: score)
       == CommandResult { stdout: "weights 4 6 9\n123\n213\n231\n" }
     expect run_command("--check", input: "weights 4 6 9\r\n123\r213\r\n312\r")
-      == refused(1, "line 4: bell 3 can't move from place 3 to place 1 in one change")
+      == refused(1, "line 4: bell 2 can't move from place 1 to place 3 in one change")
   })
 }

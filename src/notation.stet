@@ -81,12 +81,12 @@ pub fn parse(text: Str) -> Score fails BadScore {
   claim if succeeds { not result.rounds.is_empty() }
 
   // The first line with words is the weights, and each one after it adds its own rounds, in order.
-  spec worded = text.lines().filter(line => has_words(line))
+  spec worded = lines_in(text).filter(line => has_words(line))
   claim if succeeds { is_built_by(result.weights, result.rounds, worded) }
 
   // It has a handstroke gap exactly when one of its lines asks for it.
   claim if succeeds {
-    result.has_handstroke_gap == text.lines().any(line => asks_for_gap(line))
+    result.has_handstroke_gap == lines_in(text).any(line => asks_for_gap(line))
   }
 
   // If the rounds are all typed, there's one for each line. None is dropped, repeated or moved.
@@ -98,7 +98,7 @@ pub fn parse(text: Str) -> Score fails BadScore {
   }
 
   var parsed: Score? = none, methods = Methods()
-  lines = text.lines()
+  lines = lines_in(text)
   for index, line in lines {
     invariant if parsed is some(so_far) {
       is_built_by(so_far.weights, so_far.rounds, lines[..index].filter(each => has_words(each)))
@@ -231,11 +231,19 @@ proof fn next_line_follows(score: Score, lines: [Str], parsed: Score?, done: [St
   claim is_next_line(score, parsed, words_in(line))
 }
 
+// A line ends at LF, CR LF or a bare CR. `lines` knows the first two, and drops a byte order mark.
+fn lines_in(text: Str) -> List<Str> {
+  // No line runs on past an ending, so neither does a comment.
+  claim every line in result { not line.has('\n') and not line.has('\r') }
+
+  text.lines().flat_map(line => line.split('\r').list())
+}
+
 fn words_in(line: Str) -> List<Str> { line.cut('#').0.words().list() }
 
 const byte_order_mark = "\u{feff}"
 const blanks = ascii_set_where(byte => byte.is_space())
-const line_endings = ascii_set("\n")
+const line_endings = ascii_set("\r\n")
 
 // Whether a text's first word is `weights`, as `parse` would read it. The text comes a chunk at a
 // time and may be huge, so this stops at that word, however long its line is.
