@@ -559,3 +559,17 @@ test "a bare carriage return ends a line and its comment, and counts as a line" 
       == refused(1, "line 4: bell 2 can't move from place 1 to place 3 in one change")
   })
 }
+
+const too_long = "the ringing is too long for a WAV file, which holds 12.4 hours"
+
+test "audio that's too long is refused at once, and no errors are written" with scenarios {
+  with_tool(() => {
+    quarter_peal = grandsire.replace("method", "handstroke gap\nmethod")
+      + "ring grandsire pbpbps 20\nring grandsire pb 3\nrepeat 2\n"
+    expect run_command(
+      "--gap 60000 --audio q.wav{each("", " --errors e.csv")}",
+      input: quarter_peal,
+    ) == refused(3, too_long)
+    expect read_file_bytes("q.wav") is none and read_file("e.csv") is none
+  })
+}
