@@ -45,7 +45,13 @@ claim before io.save_or_print(out, _) {
 
 claim never uses files except [files.read, io.save_or_print]
 
+// A WAV file's 4 GB hold this many milliseconds, at 96 bytes each.
+spec fn is_due_too_late(score: Score, gap: Int) -> Bool { tower.last_beat(score, gap) > 44_739_242 }
+
 fn run(options: Options) fails Failure {
+  // Nobody waits for the ringing of audio whose last blow a WAV file can't hold.
+  claim before tower.ring(rung, pace) { options.audio is none or not is_due_too_late(rung, pace) }
+
   (input, redirected) = read_score(options.score) catch e { fail :read_failed("{e}") }
   score = notation.parse(input.utf8_lossy()) catch e { fail :bad_score("{e}") }
   if options.rows { return print(:stdout, notation.write(score)) }

@@ -43,6 +43,11 @@ spec fn beat(score: Score, start: Int, gap: Int, round: Int, place: Int) -> Int 
   start + (round * score.weights.size + place + silences) * gap
 }
 
+// When a score's last blow is due.
+pub spec fn last_beat(score: Score, gap: Int) -> Int {
+  beat(score, slowest_ms(score, start_time), gap, score.rounds.size - 1, score.weights.size - 1)
+}
+
 // Whether a beat of silence comes before this round. Rounds count from 0, so even ones are at hand.
 spec fn follows_silence(score: Score, round: Int) -> Bool {
   score.has_handstroke_gap and round > 0 and round % 2 == 0
@@ -145,6 +150,10 @@ pub fn ring(score: Score, gap: Gap) -> Ringing {
   claim every blows in result.blows { blows.size == score.rounds.size }
   claim every i, round in score.rounds {
     every place, bell in round { result.due(bell, i) == beat(score, start, gap, i, place) }
+  }
+
+  claim if score.rounds.last() is some(round) and round.last() is some(bell) {
+    result.due(bell, score.rounds.size - 1) == last_beat(score, gap)
   }
 
   // So whoever follows the score finds each blow due one gap after the last, even between rounds,
