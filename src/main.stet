@@ -34,6 +34,7 @@ type Failure =
   | read_failed(Text)
   | same_file
   | holds_score(Text)
+  | too_long
   | write_failed(Text)
 
 type Stream = stdout | stderr
@@ -65,10 +66,13 @@ fn run(options: Options) fails Failure {
   check_not_score(options.audio)
   check_not_score(options.errors)
 
+  gap = options.gap else tower.natural_gap(score)
+  if options.audio is not none { check_length(score, gap) }
+
   // Saving an output may replace a stream's file, so this has to be asked first.
   free_stream = first_free_stream(options) catch e { fail :write_failed("{e}") }
 
-  ringing = tower.ring(score, options.gap else tower.natural_gap(score))
+  ringing = tower.ring(score, gap)
 
   // A ringing can take minutes, in which someone may save a score under an output's name.
   check_not_score(options.errors)
@@ -121,6 +125,14 @@ fn holds_score(path: Path) -> Bool {
   notation.begins_with_weights(() => reader.next())
 }
 
+// The audio runs on past the time that the last blow is due, but only the ringing shows how far.
+fn check_length(score: Score, gap: Gap) fails Failure {
+  require not score.rounds.is_empty()
+  claim fails == is_due_too_late(score, gap)
+
+  if tower.last_due(score, gap) > wav.max_ms { fail :too_long }
+}
+
 // Finds a place for the summary where it won't become part of an output.
 fn first_free_stream(options: Options) -> Stream? {
   outputs = [options.errors, options.audio]
@@ -153,10 +165,10 @@ fn save_audio(file: cli.File, score: Score, ringing: Ringing) fails Failure {
   // allow(slow-guard): it's one pass over the strikes, once in a run
   mixer = Mixer.new(voice.voices(score.weights), ringing.strikes)
   io.save_or_print(file.path(), add => wav.write(mixer, add)) catch e {
-    fail :write_failed(match e {
-      wav.TooLong(_) => "the ringing is too long for a WAV file, which holds 12.4 hours"
-      io.Error(reason) => "{reason}"
-    })
+    match e {
+      wav.TooLong(_) => fail :too_long
+      io.Error(reason) => fail :write_failed("{reason}")
+    }
   }
 }
 
@@ -173,6 +185,7 @@ fn main() -> u8 {
       :same_file => report_error(2, "the score and each output need a file of their own")
       :holds_score(name) =>
         report_error(2, "\"{name}\" holds a score, so an output can't replace it")
+      :too_long => report_error(3, "the ringing is too long for a WAV file, which holds 12.4 hours")
       :write_failed(message) => report_error(3, message)
     }
   }

@@ -1,4 +1,6 @@
+import ./helpers { score_of }
 import ./notation
+import ./score { Weights }
 import ./tables { one }
 import ./tower
 import ./voice { voices }
@@ -74,6 +76,22 @@ test "every strike is audible, even when the largest bells are all rung at once"
   score = notation.parse("weights{weights}{"\n1234567890ETABCD".repeat(6)}")
   mixer = Mixer.new(voices(score.weights), tower.ring(score, 1).strikes)
   expect mixer.sounds.size == 96 and mixer.sounds.all(sound => sound.gain >= 320)
+}
+
+type FewWeights = Weights where it.size <= 4
+type TestGap = tower.Gap where it <= 2000
+
+// So audio is never refused at once if it would have fitted, even when the last bell is early.
+test "the audio runs on past the time that the last blow is due" (
+  weights: FewWeights,
+  changes: [u16; 3],
+  gap: TestGap,
+  has_handstroke_gap: Bool,
+) {
+  set_time_limit(120s)
+  score = score_of(weights, changes, has_handstroke_gap)
+  mixer = Mixer.new(voices(score.weights), tower.ring(score, gap).strikes)
+  expect mixer.sample_count >= 48 * tower.last_due(score, gap)
 }
 
 test "no strikes make no audio" { expect Mixer.new(harsh_voices(), []).samples().is_empty() }

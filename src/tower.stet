@@ -77,6 +77,16 @@ fn due_times(score: Score, bell: Int, start: Int, gap: Gap) -> List<Int> {
   })
 }
 
+// Returns when the last blow is due, without ringing anything.
+pub fn last_due(score: Score, gap: Gap) -> Int {
+  require not score.rounds.is_empty()
+  claim result == last_beat(score, gap)
+
+  last = score.rounds.size - 1
+  bell = score.rounds[last][score.weights.size - 1]
+  due_times(score, bell, slowest_ms(score, start_time), gap)[last]
+}
+
 // One bell, and all that belongs to it.
 type Station { number: Int, bell: Bell, ringer: Ringer, dues: List<Int>, blows: List<Blow> = [] }
   claim @blows.size <= @dues.size and every i, blow in @blows { blow.due == @dues[i] }

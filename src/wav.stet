@@ -1,10 +1,11 @@
 // Writes audio as a WAV file, with one channel of 16-bit samples.
 import ./mixer { Mixer }
-import ./voice { sample_rate }
+import ./voice { sample_rate, samples_per_ms }
 
 // The format counts the bytes after its first 8 in 32 bits, which allows about 12.4 hours.
 const header_size = 44
 const max_samples = (0xffff_ffff - (header_size - 8)) / 2
+pub const max_ms = max_samples / samples_per_ms
 
 // The audio is mixed and written this many samples at a time, so its length costs no memory.
 const batch_size = 1 << 19
