@@ -573,3 +573,19 @@ test "audio that's too long is refused at once, and no errors are written" with 
     expect read_file_bytes("q.wav") is none and read_file("e.csv") is none
   })
 }
+
+// Ringing this takes minutes, so a test only ends in time if it's refused before that.
+const longest_score = """
+  weights 4 5 6 7 8 9 10 11 12 13 14 15 16 17 18 19
+  1234567890ETABCD
+  repeat 99999
+  """
+
+test "a mistyped folder is refused at once" with scenarios {
+  with_tool(() => {
+    option = each("--errors", "--audio")
+    expect run_command("{option} nofolder/e.csv", input: longest_score)
+      == refused(3, "\"nofolder/e.csv\": no such file or folder")
+    expect run_command("{option} .", input: longest_score) == refused(3, "\".\": it's a folder")
+  })
+}
