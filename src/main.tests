@@ -589,3 +589,58 @@ test "a mistyped folder is refused at once" with scenarios {
     expect run_command("{option} .", input: longest_score) == refused(3, "\".\": it's a folder")
   })
 }
+
+// What an output may name on the disk that `lay_out_places` makes, and the exit code for it alone.
+table Place         | path: Str        | exit_code: Int {
+  new               | "x"              | 0
+  new_in_folder     | "folder/x"       | 0
+  earlier_output    | "earlier"        | 0
+  device            | "/dev/null"      | 0
+  score             | "score"          | 2
+  folder            | "folder"         | 3
+  this_folder       | "."              | 3
+  linked_folder     | "to_locked"      | 3
+  missing_folder    | "nowhere/"       | 3
+  in_missing_folder | "nowhere/x"      | 3
+  linked_to_nowhere | "to_nowhere"     | 3
+  in_a_file         | "earlier/x"      | 3
+  new_in_locked     | "locked/x"       | 3
+  earlier_in_locked | "locked/earlier" | 3
+  read_only         | "read_only"      | 3
+}
+
+fn lay_out_places() {
+  for name in ["earlier", "folder/earlier", "locked/earlier", "read_only"] {
+    scenarios.write_file(name, "an earlier run's output")
+  }
+
+  make_link("to_locked", "locked")
+  make_link("to_nowhere", "nowhere/y")
+  scenarios.main_host().run_function(() => {
+    file_details.chmod("locked", 0o555)
+    file_details.chmod("read_only", 0o444)
+  })
+}
+
+fn all_files() -> Map<Text, List<u8>> { scenarios.main_host().edit_disk(disk => copy disk.files) }
+
+test "a bad output is refused before the ringing, and no file is changed or made" with scenarios {
+  set_time_limit(120s)
+  with_tool(() => {
+    (audio, errors) = (each(Place.all), each(Place.all))
+    if audio == errors { return }
+    lay_out_places()
+    before = all_files()
+    command = "--audio {audio.path} --errors {errors.path}"
+    expect run_command(command, input: "{small_score}1").exit_code == 1 and all_files() == before
+
+    result = run_command(command, input: small_score)
+    bad = [audio, errors].filter(place => place.exit_code != 0)
+    expect result.exit_code == (bad.map(place => place.exit_code).min() else 0)
+    if bad.is_empty() { return }
+
+    expect bad.any(place => result.stderr.contains("belltower: \"{place.path}"))
+    expect result.stdout == "" and all_files() == before
+    expect run_command(command, input: longest_score) == result
+  })
+}
