@@ -3,6 +3,8 @@
 ## Open questions about the spec
 - **May an output replace a file that can be written but not read?** It's refused with exit 3, unless
   it's empty. Other files are meant to be replaced, but this one might hold a score (rule 11).
+- **Is a read-only file refused at once, as a read-only folder is?** It is, with exit 3, since it's known
+  then that it can't be written. So read-only audio means that no errors are written either.
 
 ## Rules that must always hold
 1. A rope only pulls. It never pushes a bell up, and a slack one does nothing.
@@ -19,6 +21,7 @@
     first blow is due two gaps after it. A score without that line is untouched by it.
 11. No output changes a file that holds a score.
 12. A score means the same whichever endings its lines have.
+13. A run that's refused before the ringing leaves every file as it was, and makes none.
 
 ## Other rules
 - A round is any order of the bells, which ringers would call a row. The first may be any order.
@@ -44,6 +47,8 @@
   device. If it only overruns as the bells fall behind or die away, it fails after the errors are written.
 - An output is looked at again just before it's written. If a score was saved there during the ringing,
   it's refused then, with exit 2. A standard stream that leads to a score's file counts as that file.
+- An output is tried before the ringing, by beginning a save and giving it up. Like any save, that has a
+  hidden partial file for a moment, and clears away one that a killed run left. A pipe or a device isn't tried.
 - An old output is read only as far as its first word, but all the way through any comments before it.
 - The summary never joins an output. If outputs take both standard output and standard error, it's
   left out. A terminal or another device is shared, though.

@@ -65,6 +65,8 @@ fn run(options: Options) fails Failure {
   check_not_redirected(options.errors, redirected)
   check_not_score(options.audio)
   check_not_score(options.errors)
+  check_writable(options.errors)
+  check_writable(options.audio)
 
   gap = options.gap else tower.natural_gap(score)
   if options.audio is not none { check_length(score, gap) }
@@ -123,6 +125,30 @@ fn holds_score(path: Path) -> Bool {
   if stat.kind is not :file or stat.size == 0 { return false }
   var reader = io.reader(path)
   notation.begins_with_weights(() => reader.next())
+}
+
+type Abandoned {}
+
+// Refuses an output that's a folder, or that's somewhere it can't be saved.
+fn check_writable(output: cli.File?) fails Failure {
+  file = output else return
+  try_saving(file.path()) catch e {
+    // Other trouble, such as a full disk, is left for the real save to meet.
+    if e.reason is :missing | :not_folder | :is_folder | :denied | :read_only | :invalid {
+      fail :write_failed("{e}")
+    }
+  }
+}
+
+// Begins a save and then gives it up, which leaves the file as it was.
+fn try_saving(path: Path) fails io.Error {
+  match io.stat(path)?.kind {
+    some(:folder) => fail io.error(path, :is_folder)
+    some(:file) | none => io.save_or_print(path, _ => { fail Abandoned {} }) catch Abandoned(_) {}
+
+    // Opening and closing a pipe would tell its reader that the output had ended.
+    else => {}
+  }
 }
 
 // The audio runs on past the time that the last blow is due, but only the ringing shows how far.

@@ -228,8 +228,18 @@ test "an output is written whole or not at all, whatever fails" with scenarios {
 test "the errors are kept if the audio can't be written" with scenarios {
   with_tool(() => {
     expect run_command("score --errors alone.csv").exit_code == 0
-    expect run_command("score --audio nowhere/a.wav --errors e.csv").exit_code == 3
+    scenarios.main_host().edit_disk(disk => { disk.free_bytes = 10_000 })
+    result = run_command("score --audio a.wav --errors e.csv")
+    expect result == refused(3, "\"a.wav\": the disk is full") and read_file_bytes("a.wav") is none
     expect read_file("e.csv") is some(kept) and read_file("alone.csv") == kept
+  })
+}
+
+test "a disk that fails as an output is tried doesn't stop the ringing" with scenarios {
+  with_tool(() => {
+    scenarios.main_host().edit_disk(disk => { disk.failing_changes = [0] })
+    expect run_command("score --errors e.csv") == CommandResult { stdout: three_bells_summary }
+    expect scenarios.main_host().edit_disk(disk => disk.failing_changes.is_empty())
   })
 }
 
@@ -641,6 +651,9 @@ test "a bad output is refused before the ringing, and no file is changed or made
 
     expect bad.any(place => result.stderr.contains("belltower: \"{place.path}"))
     expect result.stdout == "" and all_files() == before
-    expect run_command(command, input: longest_score) == result
+
+    // This score is as slow to ring as the longest, and much quicker to read.
+    slow_score = longest_score.replace("99999", "999")
+    expect run_command("{command} --gap 60000", input: slow_score) == result
   })
 }

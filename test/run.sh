@@ -109,6 +109,21 @@ expect_exit 0 "$PROGRAM" score --audio /dev/stdout --errors /dev/stderr
 cmp out new.wav
 cmp err other
 
+# Another descriptor still works after it's been tried.
+"$PROGRAM" score --errors /dev/fd/3 3> by_descriptor > /dev/null
+cmp by_descriptor other
+
+# A bad place is refused before a ringing that would take hours, and nothing is left behind.
+printf 'weights %s\n1234567890ETABCD\nrepeat 99999\n' "$(seq -s ' ' 4 19)" > longest
+mkdir empty
+for name in nofolder/x . empty score/x /proc/x; do
+  expect_exit 3 timeout 20 "$PROGRAM" longest --gap 60000 --errors "$name"
+  expect_text err "$name"
+  expect_exit 3 timeout 20 "$PROGRAM" longest --gap 60000 --errors empty/e.csv --audio "$name"
+  expect_text err "$name"
+  [ -z "$(ls -A empty)" ]
+done
+
 echo 321 >> score
 expect_exit 1 "$PROGRAM" score
 expect_text err "line 5: bell 3 can't move"
