@@ -657,3 +657,12 @@ test "a bad output is refused before the ringing, and no file is changed or made
     expect run_command("{command} --gap 60000", input: slow_score) == result
   })
 }
+
+const same_file = "the score and each output need a file of their own"
+
+test "one new file for both outputs is refused, and isn't made" with scenarios {
+  with_tool(() => {
+    expect run_command("score --audio x --errors {each("x", "./x")}") == refused(2, same_file)
+    expect run_command("x --rows") == refused(2, "\"x\": no such file or folder")
+  })
+}
