@@ -510,7 +510,7 @@ fn OldFile.text(self) -> Text {
 
 fn make_link(name: Str, target: Str) {
   scenarios.main_host().run_function(() => {
-    file_details.make_symlink(system.any_path(target), "./{name}")
+    file_details.make_symlink(system.any_path(target), system.any_path(name))
   })
 }
 
@@ -591,6 +591,9 @@ const longest_score = """
   repeat 99999
   """
 
+// At the slowest pace this takes as long, and it's much quicker to read.
+const slow_score: Text = longest_score.replace("99999", "999")
+
 test "a mistyped folder is refused at once" with scenarios {
   with_tool(() => {
     option = each("--errors", "--audio")
@@ -651,9 +654,6 @@ test "a bad output is refused before the ringing, and no file is changed or made
 
     expect bad.any(place => result.stderr.contains("belltower: \"{place.path}"))
     expect result.stdout == "" and all_files() == before
-
-    // This score is as slow to ring as the longest, and much quicker to read.
-    slow_score = longest_score.replace("99999", "999")
     expect run_command("{command} --gap 60000", input: slow_score) == result
   })
 }
@@ -664,5 +664,46 @@ test "one new file for both outputs is refused, and isn't made" with scenarios {
   with_tool(() => {
     expect run_command("score --audio x --errors {each("x", "./x")}") == refused(2, same_file)
     expect run_command("x --rows") == refused(2, "\"x\": no such file or folder")
+  })
+}
+
+// Names for two new files, which are called x in different folders.
+table NewName        | path: Str        | is_in_folder: Bool {
+  plain              | "x"              | false
+  dotted             | "./x"            | false
+  absolute           | "/here/x"        | false
+  down_and_up        | "folder/../x"    | false
+  linked             | "to_x"           | false
+  linked_twice       | "to_to_x"        | false
+  linked_from_folder | "folder/up_to_x" | false
+  in_folder          | "folder/x"       | true
+  in_linked_folder   | "to_folder/x"    | true
+  linked_to_folder   | "to_folder_x"    | true
+}
+
+test "two new outputs are refused at once exactly when they'd be one file" with scenarios {
+  set_time_limit(120s)
+  with_tool(() => {
+    (audio, errors) = (each(NewName.all), each(NewName.all))
+    scenarios.write_file("folder/earlier", "an earlier run's output")
+    make_link("to_x", "x")
+    make_link("to_to_x", "to_x")
+    make_link("folder/up_to_x", "../x")
+    make_link("to_folder", "folder")
+    make_link("to_folder_x", "/here/to_folder/x")
+    before = all_files()
+
+    command = "--audio {audio.path} --errors {errors.path}"
+    result = run_command(command, input: small_score)
+    if audio.is_in_folder == errors.is_in_folder {
+      expect result == refused(2, same_file) and all_files() == before
+      expect run_command("{command} --gap 60000", input: slow_score) == result
+    } else {
+      expect result.exit_code == 0
+      expect read_file_bytes(if audio.is_in_folder { "folder/x" } else { "x" }) is some(sound)
+        and sound.starts_with("RIFF")
+      expect read_file(if errors.is_in_folder { "folder/x" } else { "x" }) is some(lines)
+        and lines.starts_with("round,")
+    }
   })
 }
