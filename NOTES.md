@@ -41,8 +41,10 @@
   the audio and counted in the summary, but has no line in the errors.
 - The bells are tuned to a major scale in order of weight, whatever their numbers.
 - An output can't be the score's file or the other output's. A file is written whole or not at all,
-  and the errors come first, so they're kept if the audio then fails. That includes audio that
-  names the errors' new file, which is only refused once the score has been rung.
+  and the errors come first, so they're kept if the audio then fails.
+- Two new outputs are compared by their full paths, with links followed. If they're only one file because
+  the disk ignores case, or a folder is mounted twice, that shows once the errors have been written. The
+  audio is refused then, with exit 2, and the errors stay.
 - Audio is too long at once if its last blow is due after 44,739,242 ms, even if it's for a pipe or a
   device. If it only overruns as the bells fall behind or die away, it fails after the errors are written.
 - An output is looked at again just before it's written. If a score was saved there during the ringing,

@@ -2,6 +2,7 @@
 // belltower [SCORE] --rows
 // belltower [SCORE] --check
 import cli
+import file_details
 import io
 import system
 import ./mixer { Mixer }
@@ -67,6 +68,7 @@ fn run(options: Options) fails Failure {
   check_not_score(options.errors)
   check_writable(options.errors)
   check_writable(options.audio)
+  check_distinct_if_new(options.errors, options.audio)
 
   gap = options.gap else tower.natural_gap(score)
   if options.audio is not none { check_length(score, gap) }
@@ -80,7 +82,7 @@ fn run(options: Options) fails Failure {
   check_not_score(options.errors)
   if options.errors is some(file) { save_errors(file, score, ringing) }
 
-  // Two names for one new file can only be recognized once it exists.
+  // Some names for one new file only show once it exists, as on a disk that ignores case.
   check_distinct(options.errors, options.audio)
   check_not_score(options.audio)
   if options.audio is some(file) { save_audio(file, score, ringing) }
@@ -110,6 +112,21 @@ fn check_distinct(first: cli.File?, second: cli.File?) fails Failure {
   (some(a), some(b)) = (first, second) else return
   is_same = io.is_same_file(a.path(), b.path()) catch e { fail :write_failed("{e}") }
   if is_same { fail :same_file }
+}
+
+// A file that isn't there yet has no identity, so this goes by the paths that would be saved to.
+fn check_distinct_if_new(first: cli.File?, second: cli.File?) fails Failure {
+  (some(a), some(b)) = (first, second) else return
+  is_same = is_same_new_file(a.path(), b.path()) catch e { fail :write_failed("{e}") }
+  if is_same { fail :same_file }
+}
+
+fn is_same_new_file(first: Path, second: Path) -> Bool {
+  if io.stat(first) is not none or io.stat(second) is not none { return false }
+
+  // `is_within` follows the links to a folder, but not one to a file that's missing.
+  (a, b) = (file_details.resolve_link(first), file_details.resolve_link(second))
+  io.is_within(a, b) and io.is_within(b, a)
 }
 
 // Keeps an output from replacing any score, whether or not it's the one that's being rung.

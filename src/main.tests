@@ -18,6 +18,8 @@ const three_bells_summary = """
 
   """
 
+const same_file = "the score and each output need a file of their own"
+
 fn with_tool(scene: fn()) {
   scenarios.run(main, autostart: false, files: [("score", three_bells)], scene)
 }
@@ -74,8 +76,7 @@ test "the errors are written to a file, but never over the score" with scenarios
     lines = (read_file("e.csv") else "").lines()
     expect lines.size == 7 and lines[4].starts_with("2,1,2,back,8.8290,111,")
 
-    expect run_command("score --errors ./score")
-      == refused(2, "the score and each output need a file of their own")
+    expect run_command("score --errors ./score") == refused(2, same_file)
     expect read_file("score") == three_bells
     expect run_command("score --errors nowhere/e.csv").exit_code == 3
   })
@@ -211,7 +212,7 @@ test "the errors follow the score, and the audio is their blows and nothing else
 test "the audio never replaces the score or the errors" with scenarios {
   with_tool(() => {
     expect run_command("score --audio {each("score", "out --errors ./out")}")
-      == refused(2, "the score and each output need a file of their own")
+      == refused(2, same_file)
     expect read_file("score") == three_bells
   })
 }
@@ -658,8 +659,6 @@ test "a bad output is refused before the ringing, and no file is changed or made
   })
 }
 
-const same_file = "the score and each output need a file of their own"
-
 test "one new file for both outputs is refused, and isn't made" with scenarios {
   with_tool(() => {
     expect run_command("score --audio x --errors {each("x", "./x")}") == refused(2, same_file)
@@ -705,5 +704,13 @@ test "two new outputs are refused at once exactly when they'd be one file" with 
       expect read_file(if errors.is_in_folder { "folder/x" } else { "x" }) is some(lines)
         and lines.starts_with("round,")
     }
+  })
+}
+
+test "on a disk that ignores case, the audio still doesn't replace new errors" with scenarios {
+  with_tool(() => {
+    scenarios.main_host().edit_disk(disk => { disk.ignores_case = true })
+    expect run_command("score --audio X --errors x") == refused(2, same_file)
+    expect read_file("x") is some(errors) and errors.starts_with("round,")
   })
 }

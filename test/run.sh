@@ -124,6 +124,14 @@ for name in nofolder/x . empty score/x /proc/x; do
   [ -z "$(ls -A empty)" ]
 done
 
+# So are two names for one new file.
+ln -s empty/x to_x
+for name in empty/x ./empty/../empty/x "$PWD/empty/x" to_x; do
+  expect_exit 2 timeout 20 "$PROGRAM" longest --gap 60000 --errors "$name" --audio empty/x
+  expect_text err 'need a file of their own'
+  [ -z "$(ls -A empty)" ]
+done
+
 echo 321 >> score
 expect_exit 1 "$PROGRAM" score
 expect_text err "line 5: bell 3 can't move"
