@@ -50,7 +50,8 @@
 - An output is looked at again just before it's written. If a score was saved there during the ringing,
   it's refused then, with exit 2. A standard stream that leads to a score's file counts as that file.
 - An output is tried before the ringing, by beginning a save and giving it up. Like any save, that has a
-  hidden partial file for a moment, and clears away one that a killed run left. A pipe or a device isn't tried.
+  hidden partial file for a moment, and clears away one that a killed run left, which rule 13 doesn't
+  count as the user's. A pipe or a device isn't tried.
 - An old output is read only as far as its first word, but all the way through any comments before it.
 - The summary never joins an output. If outputs take both standard output and standard error, it's
   left out. A terminal or another device is shared, though.
