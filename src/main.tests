@@ -714,3 +714,104 @@ test "on a disk that ignores case, the audio still doesn't replace new errors" w
     expect read_file("x") is some(errors) and errors.starts_with("round,")
   })
 }
+
+// Both outputs of each command are bad, or one is bad in two ways.
+test "where several refusals of an output apply, the same one always wins" with scenarios {
+  set_time_limit(120s)
+  with_tool(() => {
+    lay_out_places()
+    scenarios.write_file("draft", "# To finish\nweights 4 six\n")
+    scenarios.write_file("slow", slow_score)
+    for name in ["loop", "other_loop"] { make_link(name, name) }
+    before = all_files()
+
+    shared_file = refused(2, same_file)
+    looping = refused(3, "\"loop\": the path or the operation is invalid")
+    missing = refused(3, "\"nowhere/x\": no such file or folder")
+    (command, winner) = each(
+      ("score --audio loop --errors other_loop", looping),
+      ("--audio other_loop --errors loop", looping),
+      ("score --audio score --errors loop", shared_file),
+      ("score --audio loop --errors score", looping),
+      ("score --audio draft --errors loop", looping),
+      ("score --audio draft --errors score", shared_file),
+      ("--audio draft --errors draft", shared_file),
+      ("--audio folder --errors folder", shared_file),
+      ("--audio draft --errors score", holds_a_score("draft")),
+      ("--audio draft --errors nofolder/e.csv", holds_a_score("draft")),
+      ("--audio nowhere/x --errors draft", holds_a_score("draft")),
+      ("--audio read_only --errors nowhere/x", missing),
+      ("--audio ./nowhere/x --errors nowhere/x", missing),
+      ("slow --gap 60000 --audio nowhere/x", missing),
+      ("slow --gap 60000 --audio x --errors x", shared_file),
+    )
+    expect run_command(command, input: three_bells) == winner and all_files() == before
+  })
+}
+
+test "a mistake in the score is reported before a bad output" with scenarios {
+  with_tool(() => {
+    expect run_command("--errors nofolder/e.csv", input: "{three_bells}212\n")
+      == refused(1, "line 4: bell 2 is in the round more than once")
+  })
+}
+
+test "an old CSV is replaced, even if its first column is called weights" with scenarios {
+  with_tool(() => {
+    scenarios.write_file("old.csv", "weights,bell\n4,1\n")
+    expect run_command("--errors old.csv", input: three_bells)
+      == CommandResult { stdout: three_bells_summary }
+    expect read_file("old.csv") is some(errors) and errors.starts_with("round,place,bell,")
+  })
+}
+
+test "the summary shows the heavy bells falling behind a pace that's too quick" with scenarios {
+  with_tool(() => {
+    score =
+      "weights 4 5 6 8 11 15\nmethod plain 6 x16x16x16,12\n123456\nrepeat 7\nring plain\nrepeat 2\n"
+    summary = """
+      70 rounds on 6 bells, with 130 ms between blows
+
+                    pull at  pull at    pause to  pause to  pause to       mean    worst
+      bell  weight     hand     back  go earlier      stay  go later      error    error
+         1    4 kg   10.3 N   10.3 N        1 ms    104 ms    266 ms     9.2 ms    39 ms
+         2    5 kg   12.9 N   12.9 N        1 ms     68 ms    224 ms    33.0 ms   165 ms
+         3    6 kg   15.5 N   15.5 N        1 ms     47 ms    181 ms    59.0 ms   271 ms
+         4    8 kg   20.6 N   20.6 N        1 ms     14 ms    105 ms   129.6 ms   446 ms
+         5   11 kg   28.3 N   28.3 N        1 ms      1 ms      1 ms   406.6 ms   793 ms
+         6   15 kg   38.6 N   38.6 N        1 ms      1 ms      1 ms  1973.0 ms  3405 ms
+
+      69 rounds didn't sound in the order asked for. This tower's own gap is 209 ms.
+
+      """
+    expect run_command("--gap 130", input: score) == CommandResult { stdout: summary }
+  })
+}
+
+test "--rows has one spelling for weights and bells, and no byte order mark" with scenarios {
+  with_tool(() => {
+    score = """
+      \u{feff}weights 0.010 2 3 4 5 6 7 8 9 10 11.50 20000
+      1234567890et
+      2 1 4 3 6 5 8 7 10 9 12 11
+      2 4 1 6 3 8 5 0 7 T 9 e
+      """
+    rows = "weights 0.01 2 3 4 5 6 7 8 9 10 11.5 20000\n1234567890ET\n2143658709TE\n241638507T9E\n"
+    expect run_command("--rows", input: score) == CommandResult { stdout: rows }
+  })
+}
+
+test "--check finds a course of Stedman true, and a score with no changes too" with scenarios {
+  with_tool(() => {
+    stedman = """
+      weights 4 5 6 7 8 10 12 15
+      method stedman 7 3.1.7.3.1.3,1
+      12345678
+      repeat 1
+      ring stedman
+      """
+    expect run_command("--check", input: stedman) == checked(84, "yes", "yes")
+    expect run_command("--check", input: "weights 4 6 9\n321\nrepeat 5\n")
+      == checked(0, "yes", "yes")
+  })
+}
