@@ -4,6 +4,7 @@ import math { tau }
 import server/scenarios { CommandResult, read_file, read_file_bytes, run_command, start_command }
 import ./helpers { score_of }
 import ./score { Grams }
+import ./voice
 
 const three_bells = "weights 4 6 9\n123\n213\n"
 

@@ -10,7 +10,13 @@ pub const max_ms = max_samples / samples_per_ms
 // The audio is mixed and written this many samples at a time, so its length costs no memory.
 const batch_size = 1 << 19
 
-pub type TooLong {}
+pub data TooLong {}
+
+TooLong is Shown {
+  fn text(self) -> Text {
+    "the ringing is too long for a WAV file, which holds 12.4 hours"
+  }
+}
 
 pub fn write<E>(mixer: Mixer, add: fn([u8]) fails E) {
   add(header(mixer.sample_count))
