@@ -10,6 +10,7 @@ import ./report
 import ./tower { Gap }
 import ./truth
 import ./wav
+import ./rows
 
 // Rings a score on a simulated tower, and prints how each bell was handled.
 data Options {
@@ -43,7 +44,7 @@ fn run(options: Options) {
 
   (input, source) = read_score(options.score) catch cause { fail UnreadableScore { cause } }
   score = notation.parse(input.utf8_lossy())
-  if options.rows { return print(:stdout, notation.write(score)) }
+  if options.rows { return print(:stdout, rows.write(score)) }
   if options.check { return print(:stdout, truth.check(score).report()) }
 
   gap = options.gap else tower.natural_gap(score)

@@ -1,4 +1,4 @@
-// Reads and writes a score, as text such as this:
+// Reads a score from text such as this:
 //
 //   weights 4.5 6 8 11.25   # in kilograms, from bell 1
 //   handstroke gap
@@ -397,17 +397,4 @@ fn parse_round(words: [Str]) -> List<Int> fails Mistake {
 fn parse_bell(word: Str) -> Int fails Mistake {
   if word.size == 1 and symbols.number_for(word[0]) is some(bell) { return bell }
   word.to_int() else fail :not_a_bell(word)
-}
-
-// Writes a score out in full, with a line for each round.
-pub fn write(score: Score) -> Text {
-  var text = "weights"
-  for grams in score.weights {
-    text.add(" {Kilograms.units(grams).text().without_trailing_zeros()}")
-  }
-
-  text.add("\n")
-  if score.has_handstroke_gap { text.add("handstroke gap\n") }
-  for round in score.rounds { text.add("{symbols.spell(round)}\n") }
-  text
 }

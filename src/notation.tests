@@ -1,4 +1,5 @@
 import ./helpers { score_of }
+import ./rows
 
 test "a score has weights in kilograms, then rounds, and may have comments" {
   parsed = parse("# Three bells\r\n\nweights 0.01 4.5\t20000 # heavy\n123\n  2 1 3\n231")
@@ -117,7 +118,7 @@ table SampleLine | text: Str {
 
 // Returns the score written out, or the mistake with its line.
 fn meaning(text: Str) -> Text {
-  write(parse(text)) catch e { "{e}" }
+  rows.write(parse(text)) catch e { "{e}" }
 }
 
 test "a score means the same whichever endings its lines have" (
@@ -163,23 +164,8 @@ test "a slip in any round is refused on its own line, and never skipped or put r
     and number == line_number
 }
 
-test "a score is written with capital symbols, and weights without trailing zeros" {
-  weights = "0.010 4.50 8.0 10 100.000 20000 1.001 1 1 1 1"
-  expect write(parse("weights {weights} # kg\n\n1234567890e\n2 1 3 4 5 6 7 8 9 11 10"))
-    == "weights 0.01 4.5 8 10 100 20000 1.001 1 1 1 1\n1234567890E\n213456789E0\n"
-}
-
-test "a score that's written out reads back the same" (
-  weights: Weights,
-  changes: [u16],
-  has_handstroke_gap: Bool,
-) {
-  original = score_of(weights, changes, has_handstroke_gap)
-  expect parse(write(original)) == original
-}
-
 test "repeat rings the round before some more times" {
-  expect write(parse("weights 1 2\n12\nrepeat 1\n21\n repeat 02 # more\nrepeat 1\n12"))
+  expect rows.write(parse("weights 1 2\n12\nrepeat 1\n21\n repeat 02 # more\nrepeat 1\n12"))
     == "weights 1 2\n12\n12\n21\n21\n21\n21\n12\n"
 }
 
@@ -201,7 +187,7 @@ test "repeat can't take a score past 100,000 rounds, though typed rounds can" {
 test "a method adds no rounds, and may have either call and any name" {
   calls = each("", "bob 14", "single 1234", "bob 14 single 1234")
   name = each("a", "bob", "method", "1234", "é")
-  expect write(parse("weights 1 2 3 4\nmethod {name} 4 x14 {calls}\n1234\nmethod A 2 x"))
+  expect rows.write(parse("weights 1 2 3 4\nmethod {name} 4 x14 {calls}\n1234\nmethod A 2 x"))
     == "weights 1 2 3 4\n1234\n"
 }
 
@@ -291,7 +277,7 @@ test "a ring can't take a score past 100,000 rounds, but may end early just in t
 test "a handstroke gap may come anywhere between the weights and the first round" {
   line = each("handstroke gap", " handstroke \t gap\r", "handstroke gap# as in most towers")
   opening = each("{line}\nmethod m 2 x", "method m 2 x\n\n{line}\n# 21")
-  expect write(parse("weights 1 2\n{opening}\n12\nrepeat 1\nring m"))
+  expect rows.write(parse("weights 1 2\n{opening}\n12\nrepeat 1\nring m"))
     == "weights 1 2\nhandstroke gap\n12\n12\n21\n12\n"
 }
 

@@ -2,7 +2,7 @@
 import unicode
 import ./bell { Stroke, newtons }
 import ./ringer { Blow }
-import ./score { Grams, Kilograms, Score }
+import ./score { Grams, Score, kilograms_text }
 import ./tower { Ringing, natural_gap }
 
 pub fn summary(score: Score, ringing: Ringing) -> Text {
@@ -34,7 +34,7 @@ pub fn summary(score: Score, ringing: Ringing) -> Text {
 
 fn bell_row(score: Score, bell: Int, blows: [Blow]) -> List<Text> {
   weight = score.weights[bell - 1]
-  var row: List<Text> = ["{bell}", "{Kilograms.units(weight).text().without_trailing_zeros()} kg"]
+  var row: List<Text> = ["{bell}", "{kilograms_text(weight)} kg"]
   for stroke in Stroke.all { row.push(last_pull(blows, stroke, weight)) }
 
   for places_moved in -1..=1 {

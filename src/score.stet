@@ -11,6 +11,10 @@ pub type Grams = Int where 10 <= it <= 20_000_000
 pub type Kilograms = Decimal(3)
 pub type Weights = List<Grams> where min_bells <= it.size <= max_bells
 
+pub fn kilograms_text(weight: Grams) -> Text {
+  Kilograms.units(weight).text().without_trailing_zeros()
+}
+
 // Bells are numbered from 1, and so are the places in a Jump.
 pub type BadRound = unknown(Int) | repeated(Int) | missing(Int) | jump(Jump)
 pub data Jump { bell: Int, from: Int, to: Int }

@@ -1,6 +1,7 @@
 // Compares generated scores with a slow model, which follows the rules word for word.
 import ./helpers { score_of }
 import ./notation
+import ./rows
 
 // Each number picks a change, with a bit for each pair that swaps.
 type Changes = List<u8> where 1 <= it.size <= 5
@@ -105,5 +106,5 @@ test "any mixture of lines gives the model's rounds, and so does the score that'
 
   score = notation.parse(text)
   expect score.rounds == rounds and score.has_handstroke_gap == has_handstroke_gap
-  expect notation.parse(notation.write(score)) == score
+  expect notation.parse(rows.write(score)) == score
 }
