@@ -2,8 +2,8 @@
 import cli
 import file_details
 import io
+import ./first_word
 import ./mixer { Mixer }
-import ./notation
 import ./report
 import ./score { Score }
 import ./tower { Gap, Ringing }
@@ -133,7 +133,7 @@ fn holds_score(path: Path) -> Bool {
   stat = io.stat(path) else return false
   if stat.kind is not :file or stat.size == 0 { return false }
   var reader = io.reader(path)
-  notation.begins_with_weights(() => reader.next())
+  first_word.is_weights(() => reader.next())
 }
 
 // Refuses an output that's a folder, or that's somewhere it can't be saved.
