@@ -7,10 +7,10 @@ import system
 import ./notation
 import ./outputs { Outputs, RunFile, Stream, is_due_too_late }
 import ./report
+import ./rows
 import ./tower { Gap }
 import ./truth
 import ./wav
-import ./rows
 
 // Rings a score on a simulated tower, and prints how each bell was handled.
 data Options {

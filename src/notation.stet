@@ -7,6 +7,8 @@
 //   repeat 2
 //   method plain 4 x14x14,12 bob 14
 //   ring plain pb 3
+part notation_proofs
+
 import ./change { Change, Stage }
 import ./method { Call, Method }
 import ./score { Grams, Kilograms, Score, Weights }
@@ -80,7 +82,7 @@ pub fn parse(text: Str) -> Score fails BadScore {
   claim if succeeds { not result.rounds.is_empty() }
 
   // The first line with words is the weights, and each one after it adds its own rounds, in order.
-  spec worded = lines_in(text).filter(line => has_words(line))
+  spec worded = with_words(lines_in(text))
   claim if succeeds { is_built_by(result.weights, result.rounds, worded) }
 
   // It has a handstroke gap exactly when one of its lines asks for it.
@@ -99,135 +101,21 @@ pub fn parse(text: Str) -> Score fails BadScore {
   var parsed: Score? = none, methods = Methods()
   lines = lines_in(text)
   for index, line in lines {
-    invariant if parsed is some(so_far) {
-      is_built_by(so_far.weights, so_far.rounds, lines[..index].filter(each => has_words(each)))
-    } else {
-      lines[..index].filter(each => has_words(each)).is_empty()
-    }
-
-    invariant if parsed is some(so_far) and are_typed(worded) {
-      is_read_from(so_far, lines[..index].filter(each => has_words(each)))
-    }
-
+    invariant has_read(parsed, lines, index)
     invariant has_gap(parsed) == lines[..index].any(each => asks_for_gap(each))
 
     words = words_in(line)
     if words.is_empty() { continue }
-    spec done = lines[..index].filter(each => has_words(each))
-    prove worded == done + [line] + lines[index + 1..].filter(each => has_words(each)) by {
-      prove lines == lines[..index] + [line] + lines[index + 1..]
-    }
-
-    prove every score: Score {
-      if is_read_from(score, worded) { is_next_line(score, parsed, words) }
-    } by {
-      next_line_follows(score, worded, parsed, done, line)
-    }
-
     spec before = parsed
+    proof good_line_comes_next(parsed, lines, index)
     add_line(edit parsed, edit methods, words) catch mistake { fail :bad_line(index + 1, mistake) }
-    prove lines[..index + 1].filter(each => has_words(each)) == done + [line]
-    proof line_is_added(before, parsed, done, line)
+    proof line_is_added(before, parsed, lines, index)
   }
 
+  prove has_read(parsed, lines, lines.size) and with_words(lines[..lines.size]) == worded
   whole = parsed else fail :no_rounds
   if whole.rounds.is_empty() { fail :no_rounds }
   whole
-}
-
-spec fn has_words(line: Str) -> Bool { words_in(line) returns _ and not words_in(line).is_empty() }
-
-spec fn asks_for_gap(line: Str) -> Bool {
-  has_words(line) and words_in(line) is ["handstroke", "gap"]
-}
-
-spec fn has_gap(parsed: Score?) -> Bool { parsed is some(so_far) and so_far.has_handstroke_gap }
-
-spec fn is_typed(words: [Str]) -> Bool { words is [word, ..] and Keyword.from_name(word) is none }
-
-spec fn are_typed(lines: [Str]) -> Bool {
-  every i in 1..lines.size { has_words(lines[i]) and is_typed(words_in(lines[i])) }
-}
-
-spec fn is_built_by(weights: [Grams], rounds: [List<Int>], lines: [Str]) -> Bool {
-  line = lines.last() else return false
-  if not has_words(line) { return false }
-  if lines.size == 1 {
-    return rounds.is_empty()
-      and parse_weights(words_in(line)) returns written
-      and written == weights
-  }
-
-  any count in 0..=rounds.size {
-    is_built_by(weights, rounds[..count], lines[..lines.size - 1])
-      and line_gives(words_in(line), rounds[..count], rounds)
-  }
-}
-
-// Whether a line may turn these rounds into those. It doesn't say which ones a `ring` adds.
-spec fn line_gives(words: [Str], before: [List<Int>], after: [List<Int>]) -> Bool {
-  word = words.first() else return false
-  match Keyword.from_name(word) {
-    none => parse_round(words) returns round and after == before + [round]
-    some(:method | :handstroke) => after == before
-    some(:ring) => touch.is_continued(before, after)
-    some(:repeat) => words.size == 2
-      and parse_count(words[1]) returns times
-      and touch.is_repeated(before, times, after)
-  }
-}
-
-// Whether a line with these words may turn what had been read into this.
-spec fn is_step(words: [Str], before: Score?, after: Score?) -> Bool {
-  now = after else return false
-  so_far = before
-    else return now.rounds.is_empty()
-      and parse_weights(words) returns weights
-      and weights == now.weights
-  now.weights == so_far.weights and line_gives(words, so_far.rounds, now.rounds)
-}
-
-proof fn line_is_added(before: Score?, after: Score?, done: [Str], line: Str) {
-  require has_words(line) and is_step(words_in(line), before, after)
-  require if before is some(so_far) {
-    is_built_by(so_far.weights, so_far.rounds, done)
-  } else {
-    done.is_empty()
-  }
-
-  claim after is some(now) and is_built_by(now.weights, now.rounds, done + [line])
-
-  if before is some(so_far) and after is some(now) {
-    prove now.rounds[..so_far.rounds.size] == so_far.rounds
-  }
-}
-
-spec fn is_read_from(score: Score, lines: [Str]) -> Bool {
-  lines.size == score.rounds.size + 1
-    and are_typed(lines)
-    and (every line in lines { has_words(line) })
-    and (parse_weights(words_in(lines[0])) returns weights and weights == score.weights)
-    and every i, round in score.rounds {
-      parse_round(words_in(lines[i + 1])) returns written and written == round
-    }
-}
-
-// Whether `parsed` is the start of `score`, and these words are what comes next.
-spec fn is_next_line(score: Score, parsed: Score?, words: [Str]) -> Bool {
-  so_far = parsed else return parse_weights(words) returns _
-  count = so_far.rounds.size
-  so_far.weights == score.weights
-    and count < score.rounds.size
-    and is_typed(words)
-    and (if count > 0 { so_far.rounds[count - 1] == score.rounds[count - 1] })
-    and (parse_round(words) returns round and round == score.rounds[count])
-}
-
-proof fn next_line_follows(score: Score, lines: [Str], parsed: Score?, done: [Str], line: Str) {
-  require is_read_from(score, lines)
-  require done.size < lines.size and lines[..done.size] == done and lines[done.size] == line
-  require if parsed is some(so_far) { is_read_from(so_far, done) } else { done.is_empty() }
-  claim is_next_line(score, parsed, words_in(line))
 }
 
 // A line ends at LF, CR LF or a bare CR. `lines` knows the first two, and drops a byte order mark.
