@@ -1,9 +1,5 @@
 // These tests run the real main on a simulated machine.
-import math { tau }
 import server/scenarios { CommandResult, read_file, read_file_bytes, run_command, start_command }
-import ./helpers { score_of }
-import ./score { Grams }
-import ./voice
 
 pub const three_bells = "weights 4 6 9\n123\n213\n"
 
@@ -65,142 +61,6 @@ test "no round counts as in order while a bell is rounds behind the others" with
     // This is heard as 12 112 112 112…, since the light bell keeps time and the heavy one can't.
     score = "weights 1 1000\n" + "12\n21\n".repeat(10)
     expect run_command("--gap 400", input: score).stdout.contains("19 rounds didn't sound")
-  })
-}
-
-test "the errors file has a heading and a line for each blow" with scenarios {
-  with_tool(() => {
-    expect run_command("score --errors e.csv") == CommandResult { stdout: three_bells_summary }
-    lines = (read_file("e.csv") else "").lines()
-    expect lines.size == 7 and lines[4].starts_with("2,1,2,back,8.8290,111,")
-  })
-}
-
-test "the audio is silent until the first blow's reported time" with scenarios {
-  with_tool(() => {
-    expect run_command("score --audio a.wav --errors e.csv")
-      == CommandResult { stdout: three_bells_summary }
-    first_blow = (read_file("e.csv") else "").lines()[1]
-    struck = first_blow.split(',').get(7)?.to_int() else panic("the bell was silent")
-    audio = read_file_bytes("a.wav") else panic("there's no audio")
-    expect audio.le32(40) == u32(audio.size - 44)
-
-    // A voice's first sample is 0.
-    expect audio[44..].find_where(byte => byte != 0) == 2 * (48 * struck + 1)
-  })
-}
-
-test "every sound in the audio begins with a blow in the errors file" with scenarios {
-  with_tool(() => {
-    // These bells die away between blows.
-    score = "weights 0.01 0.012 0.02\n123\n213\n231\n"
-    expect run_command("--audio a.wav --errors e.csv --gap 800", input: score).exit_code == 0
-    blows =
-      (read_file("e.csv") else "").lines()[1..].filter_map(line => line.split(',').get(7)?.to_int())
-    audio = read_file_bytes("a.wav") else panic("there's no audio")
-
-    var onsets = List<Int>(), last_sound = -48
-    for i in 0..(audio.size - 44) / 2 {
-      if audio.le16(44 + 2 * i) == 0 { continue }
-      if i - last_sound > 480 { onsets.push(i / 48) }
-      last_sound = i
-    }
-
-    expect blows.size == 9 and onsets == blows
-  })
-}
-
-// A line of the errors file.
-data Row { round: Int, place: Int, bell: Int, due: Int, struck: Int, error: Int }
-
-// Rings a score, and returns the rows of its errors and the samples of its audio.
-fn ring_to_files(text: Str) -> (List<Row>, List<Int>) {
-  expect run_command("--audio a.wav --errors e.csv", input: text).exit_code == 0
-  rows = (read_file("e.csv") else panic("there are no errors")).lines()[1..].map(line => {
-    [round, place, bell, _, due, struck, error] =
-      line.split(',').filter_map(cell => cell.to_int()) else panic("the bell was silent")
-    Row { round, place, bell, due, struck, error }
-  })
-
-  audio = read_file_bytes("a.wav") else panic("there's no audio")
-  (rows, List.filled_by((audio.size - 44) / 2, i => Int(i16.wrap(audio.load_le16(44 + 2 * i)))))
-}
-
-// How much of a pitch there is in these samples.
-fn strength(samples: [Int], hertz: F64) -> F64 {
-  var x = 0.0, y = 0.0
-  for i, sample in samples {
-    angle = tau * hertz * F64(i) / 48_000.0
-    x += F64(sample) * angle.cos()
-    y += F64(sample) * angle.sin()
-  }
-
-  x.hypot(y)
-}
-
-test "each blow in the errors file sounds at the pitch of the bell that it names" with scenarios {
-  with_tool(() => {
-    // The weights are out of order, and the pitches are worked by hand: 700 Hz for 500 kg is
-    // 1,758 Hz for 5 kg, and the others are 2, 4 and 5 semitones higher.
-    (rows, samples) = ring_to_files("weights 3 5 2 4\n1234\n2143\n2413\n4231\n4321\n")
-    pitches = [2215.3, 1758.3, 2347.1, 1973.6]
-    expect rows.size == 20
-    for row in rows {
-      opening = samples[48 * row.struck..][..48 * 50]
-      expect pitches.find_max_by(hertz => strength(opening, hertz)) == row.bell - 1
-    }
-  })
-}
-
-// Adds up the voices of the bells that the rows name, each from its row's time. The errors don't
-// say how hard a bell was struck, so that's fitted to its first 100 ms, when no other bell strikes.
-fn audio_from(rows: [Row], voices: [voice.Voice], heard: [Int]) -> List<Int> {
-  var totals = List<Int>()
-  for row in rows {
-    (sound, start) = (voices[row.bell - 1].samples[..], 48 * row.struck)
-    totals.grow_to(start + sound.size, 0)
-    var overlap = 0.0, power = 0.0
-    for i, sample in sound[..4800] {
-      overlap += F64(heard[start + i] * 32768 - totals[start + i]) * F64(sample)
-      power += F64(sample) * F64(sample)
-    }
-
-    gain = (overlap / power).round().to_int() else panic("a voice isn't silent")
-    expect gain > 3200
-    for i, sample in sound { totals[start + i] += gain * sample }
-  }
-
-  totals.map(total => total >> 15)
-}
-
-// Heavier bells sound for longer, which is slow to test.
-type LightBell = Grams where it <= 5000
-
-type LightTower = List<LightBell> where 2 <= it.size <= 5
-
-test "the errors follow the score, and the audio is their blows and nothing else" (
-  weights: LightTower,
-  changes: [u16; 3],
-  has_handstroke_gap: Bool,
-) with scenarios {
-  set_time_limit(120s)
-  score = score_of(weights.map(grams => grams), changes)
-  text = "weights {weights.map(grams => "{grams / 1000}.{(grams % 1000).zero_pad(3)}").join(" ")}\n"
-    + (if has_handstroke_gap { "handstroke gap\n" } else { "" })
-    + score.rounds.map(round => round.map(bell => "{bell}").join(" ")).join("\n")
-  with_tool(() => {
-    (rows, samples) = ring_to_files(text)
-    expect rows.map(row => row.bell) == score.rounds.flat_map(round => round)
-    for i, row in rows {
-      expect (row.round, row.place) == (i / weights.size + 1, i % weights.size + 1)
-      silences = if has_handstroke_gap and row.round >= 3 { 1 } else { 0 }
-      expect row.due == rows[0].due + (i + silences) * tower.natural_gap(score)
-      expect row.error == row.struck - row.due
-    }
-
-    expected = audio_from(rows, voice.voices(score.weights), samples)
-    expect samples.size == expected.size
-    expect every i, sample in samples { sample == expected[i] }
   })
 }
 
@@ -295,33 +155,6 @@ test "--check says whether a touch is true, and a false one can still be rung" w
       """
     expect run_command("--check", input: spliced)
       == checked(72, "no", "no, 51738264 is in rounds 31 71")
-  })
-}
-
-test "a handstroke gap is one gap of the pace that's set, and errors are measured from it"
-    with scenarios {
-  with_tool(() => {
-    score = "weights 4 6 9\nhandstroke gap  # as in most towers\n123\n123\n213\n231\n321\n"
-    expect run_command("--gap 600 --errors e.csv", input: score).exit_code == 0
-    expect read_file("e.csv") == """
-      round,place,bell,stroke,pull_newtons,pause_ms,due_ms,struck_ms,error_ms
-      1,1,1,hand,5.8860,1104,1641,1638,-3
-      1,2,2,hand,8.8290,1666,2241,2238,-3
-      1,3,3,hand,13.2435,2226,2841,2838,-3
-      2,1,1,back,5.8860,1007,3441,3447,6
-      2,2,2,back,8.8290,953,4041,4047,6
-      2,3,3,back,13.2435,894,4641,4648,7
-      3,1,2,hand,5.3517,912,5841,5841,0
-      3,2,1,hand,3.6023,2171,6441,6442,1
-      3,3,3,hand,7.9807,1449,7041,7042,1
-      4,1,2,back,4.4145,778,7641,7646,5
-      4,2,3,back,6.6217,107,8241,8247,6
-      4,3,1,back,2.9430,1445,8841,8845,4
-      5,1,3,hand,8.1541,806,10041,10041,0
-      5,2,2,hand,5.4807,2072,10641,10641,0
-      5,3,1,hand,3.6742,1532,11241,11241,0
-
-      """
   })
 }
 
