@@ -1,6 +1,8 @@
 // Makes scores from generated values.
 import ./score { Score, Weights }
 
+pub const quarter_peal: Str = embed "../examples/quarter-peal.txt"
+
 // Each number picks the pairs that swap in one change, with a bit for each.
 pub fn score_of(weights: Weights, changes: [u16], has_handstroke_gap: Bool = false) -> Score {
   var score = Score.new(weights), round = List.filled_by(weights.size, i => i + 1)

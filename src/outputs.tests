@@ -2,7 +2,8 @@
 import file_details
 import system
 import server/scenarios { CommandResult, read_file, read_file_bytes, run_command, start_command }
-import ./main { grandsire, refused, three_bells, three_bells_summary, with_tool }
+import ./helpers { quarter_peal }
+import ./main { refused, three_bells, three_bells_summary, with_tool }
 
 const small_score = "weights 0.01 0.01\n12\n"
 
@@ -229,8 +230,6 @@ test "a mistyped folder is refused at once" with scenarios {
 
 test "audio that's too long is refused at once, and no errors are written" with scenarios {
   with_tool(() => {
-    quarter_peal = grandsire.replace("method", "handstroke gap\nmethod")
-      + "ring grandsire pbpbps 20\nring grandsire pb 3\nrepeat 2\n"
     expect run_command(
       "--gap 60000 --audio q.wav{each("", " --errors e.csv")}",
       input: quarter_peal,

@@ -1,4 +1,4 @@
-import ./helpers { score_of }
+import ./helpers { quarter_peal, score_of }
 import ./notation
 
 // Takes rounds with spaces between them, and gives the report's answers with bars between them.
@@ -87,8 +87,6 @@ test "so does a generated one that's rung a few times over" (
   score = score_of(List.filled(bells, 10), List.filled(times - 1, part).flat_map(each => each))
   expect check(score) == model(score.rounds)
 }
-
-const quarter_peal: Str = embed "../examples/quarter-peal.txt"
 
 test "the example is a true quarter peal" {
   expect check(notation.parse(quarter_peal))
