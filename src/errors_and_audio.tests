@@ -1,7 +1,6 @@
 // Runs the real main, to test what the errors file and the audio hold, and that they agree.
-import math { tau }
 import server/scenarios { CommandResult, read_file, read_file_bytes, run_command }
-import ./helpers { score_of }
+import ./helpers { decode_samples, score_of, strength, weights_line }
 import ./main { three_bells_summary, with_tool }
 import ./score { Grams }
 import ./tower
@@ -22,22 +21,7 @@ fn read_rows(name: Str) -> List<Row> {
 fn ring_to_files(text: Str, options: Str = "") -> (List<Row>, List<Int>) {
   expect run_command("--audio a.wav --errors e.csv {options}", input: text).exit_code == 0
   audio = read_file_bytes("a.wav") else panic("there's no audio")
-  (
-    read_rows("e.csv"),
-    List.filled_by((audio.size - 44) / 2, i => Int(i16.wrap(audio.load_le16(44 + 2 * i)))),
-  )
-}
-
-// How much of a pitch there is in these samples.
-fn strength(samples: [Int], hertz: F64) -> F64 {
-  var x = 0.0, y = 0.0
-  for i, sample in samples {
-    angle = tau * hertz * F64(i) / 48_000.0
-    x += F64(sample) * angle.cos()
-    y += F64(sample) * angle.sin()
-  }
-
-  x.hypot(y)
+  (read_rows("e.csv"), decode_samples(audio[44..]))
 }
 
 // ---- The errors ----
@@ -152,7 +136,7 @@ test "the errors follow the score, and the audio is their blows and nothing else
 ) with scenarios {
   set_time_limit(120s)
   score = score_of(weights.map(grams => grams), changes)
-  text = "weights {weights.map(grams => "{grams / 1000}.{(grams % 1000).zero_pad(3)}").join(" ")}\n"
+  text = "{weights_line(score.weights)}\n"
     + (if has_handstroke_gap { "handstroke gap\n" } else { "" })
     + score.rounds.map(round => round.map(bell => "{bell}").join(" ")).join("\n")
   with_tool(() => {

@@ -1,6 +1,5 @@
-import ./helpers { score_of }
+import ./helpers { FewWeights, ShortGap, decode_samples, score_of }
 import ./notation
-import ./score { Weights }
 import ./tables { one }
 import ./tower
 import ./voice { voices }
@@ -25,7 +24,7 @@ fn Mixer.samples(self, split: Size = 0) -> List<Int> {
   at = min(split, @sample_count)
   @render(0, edit bytes[..2 * at])
   @render(at, edit bytes[2 * at..])
-  List.filled_by(@sample_count, i => Int(i16.wrap(bytes.load_le16(2 * i))))
+  decode_samples(bytes)
 }
 
 // These are as loud as they can be, and the second is longer than a block.
@@ -78,14 +77,11 @@ test "every strike is audible, even when the largest bells are all rung at once"
   expect mixer.sounds.size == 96 and mixer.sounds.all(sound => sound.gain >= 320)
 }
 
-type FewWeights = Weights where it.size <= 4
-type TestGap = tower.Gap where it <= 2000
-
 // So audio is never refused at once if it would have fitted, even when the last bell is early.
 test "the audio runs on past the time that the last blow is due" (
   weights: FewWeights,
   changes: [u16; 3],
-  gap: TestGap,
+  gap: ShortGap,
   has_handstroke_gap: Bool,
 ) {
   set_time_limit(120s)

@@ -1,4 +1,4 @@
-import ./helpers { score_of }
+import ./helpers { score_of, weights_line }
 import ./rows
 
 test "a score has weights in kilograms, then rounds, and may have comments" {
@@ -72,8 +72,7 @@ fn spelled(round: [Int], spelling: Spelling) -> Text {
 
 // Writes a round for each of `lines`, but doesn't end the last.
 fn written(weights: Weights, rounds: [List<Int>], lines: [Line]) -> Text {
-  var text = "weights"
-  for grams in weights { text.add(" {grams / 1000}.{(grams % 1000).zero_pad(3)}") }
+  var text = weights_line(weights)
   for i, line in lines {
     text.add("{line.ending.text}{spelled(rounds[i], line.spelling)}")
   }

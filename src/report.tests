@@ -1,6 +1,5 @@
-import ./helpers { score_of }
+import ./helpers { FewWeights, score_of }
 import ./notation
-import ./score { Weights }
 import ./tables { one }
 import ./tower { Strike }
 
@@ -75,7 +74,6 @@ fn rounds_ticked_off(score: Score, ringing: Ringing) -> Int {
   count
 }
 
-type FewWeights = Weights where it.size <= 4
 type Miss = Int where -24 <= it <= 24
 type Misses = List<(u8, Miss?)> where it.size <= 4
 

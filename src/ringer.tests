@@ -1,3 +1,5 @@
+import ./helpers { lateness }
+
 // Rings one bell, with a blow due at each of these times. The rope is worked at this percentage of
 // the force that the ringer asks for while it's pulling.
 fn ring_alone(weight: Int, allowed_ms: Int, dues: [Int], strength: Int = 100) -> List<Blow> {
@@ -15,13 +17,9 @@ fn ring_alone(weight: Int, allowed_ms: Int, dues: [Int], strength: Int = 100) ->
 
 fn steady(interval_ms: Int) -> List<Int> { List.filled_by(20, i => 6000 + i * interval_ms) }
 
-fn miss(blow: Blow) -> Int {
-  ((blow.struck else panic("the bell was silent")) - blow.due).abs()
-}
-
 test "a ringer learns to strike a bell of any weight on time" {
   blows = ring_alone(each(10, 5000, 500_000, 20_000_000), 3400, steady(3700))
-  expect blows[12..].all(blow => miss(blow) <= 2)
+  expect blows[12..].all(blow => lateness(blow).abs() <= 2)
   expect blows.map(blow => blow.stroke)[..4] == [:hand, :back, :hand, :back]
 }
 
@@ -42,14 +40,14 @@ test "a bell moves a place by a longer or a shorter pause" {
 
   // After so short a pause the bell is still creeping upward, which takes 7 ms more to allow for.
   expect blows[17].pause == blows[15].pause - 250 - 7
-  expect miss(blows[16]) <= 2 and miss(blows[17]) <= 2
+  expect lateness(blows[16]).abs() <= 2 and lateness(blows[17]).abs() <= 2
 }
 
 // The rules of thumb are far out here, so only learning can put the ringer right.
 test "a ringer whose motor is weak drops its bell, and then learns to get it up" {
   blows = ring_alone(50, 1900, steady(2000), strength: 50)
-  expect blows[1].pause == 1 and miss(blows[1]) > 1000
-  expect blows[16..].all(blow => miss(blow) <= 5)
+  expect blows[1].pause == 1 and lateness(blows[1]).abs() > 1000
+  expect blows[16..].all(blow => lateness(blow).abs() <= 5)
 }
 
 test "a ringer that can't keep up pulls its hardest, and strikes late" {

@@ -1,15 +1,13 @@
-import ./helpers { score_of }
+import ./helpers { FewWeights, ShortGap, lateness, score_of }
 import ./score { Grams, Weights }
 
 fn plain_hunt(changes: Size) -> List<u16> {
   List.filled_by(changes, i => if i % 2 == 0 { 0x5555 } else { 0xaaaa })
 }
 
-fn error(blow: Blow) -> Int { (blow.struck else panic("the bell was silent")) - blow.due }
-
 fn worst_error(ringing: Ringing, from_round: Size, to_round: Size) -> Int {
   errors =
-    ringing.blows.flat_map(blows => blows[from_round..to_round].map(blow => error(blow).abs()))
+    ringing.blows.flat_map(blows => blows[from_round..to_round].map(blow => lateness(blow).abs()))
   errors.max() else panic("there are no blows")
 }
 
@@ -116,13 +114,10 @@ test "the striking gets better as the ringers learn" {
   expect worst_error(ringing, 16, 20) <= 2
 }
 
-type TestGap = Gap where it <= 2000
-type FewWeights = Weights where it.size <= 4
-
 test "at any pace, the blows that are reported are the strikes that were heard" (
   weights: FewWeights,
   changes: [u16; 7],
-  gap: TestGap,
+  gap: ShortGap,
   has_handstroke_gap: Bool,
 ) {
   set_time_limit(120s)
@@ -130,7 +125,7 @@ test "at any pace, the blows that are reported are the strikes that were heard" 
   for i, blows in ringing.blows {
     heard = ringing.strikes.filter(strike => strike.bell == i + 1)
     expect blows.size == 8
-    expect blows.map(blow => blow.due + error(blow)) == heard.map(strike => strike.time)
+    expect blows.map(blow => blow.due + lateness(blow)) == heard.map(strike => strike.time)
   }
 }
 

@@ -1,14 +1,4 @@
-// How much of a pitch there is in a voice's first tenth of a second.
-fn strength(voice: Voice, hertz: F64) -> F64 {
-  var x = 0.0, y = 0.0
-  for i, sample in voice.samples[..sample_rate / 10] {
-    angle = tau * hertz * F64(i) / F64(sample_rate)
-    x += F64(sample) * angle.cos()
-    y += F64(sample) * angle.sin()
-  }
-
-  x.hypot(y)
-}
+import ./helpers { strength }
 
 fn tuning(weights: Weights) -> List<Text> {
   List.filled_by(weights.size, i => nominal_hertz(weights, i).to_fixed(0))
@@ -21,8 +11,8 @@ test "the bells make a major scale, with the heaviest lowest" {
 }
 
 test "a voice sounds at its nominal, and not at the notes beside it" {
-  voice = voices([4000, 500_000])[1]
-  expect strength(voice, 700.0) > 10.0 * strength(voice, each(661.0, 742.0))
+  opening = voices([4000, 500_000])[1].samples[..sample_rate / 10].map(sample => Int(sample))
+  expect strength(opening, 700.0) > 10.0 * strength(opening, each(661.0, 742.0))
 }
 
 test "a voice starts at once, fills its range and dies away" {
