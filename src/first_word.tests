@@ -33,7 +33,7 @@ test "the first word is the one that a score is read by, wherever the chunks end
   expect_first_word_as_parsed(before + [:weights] + after, each(1, 2, 5, 1000))
 }
 
-test "so it is for every text of four pieces" {
+test "the first word is the one that a score is read by, in every text of four pieces" {
   for a in Piece.all {
     for b in Piece.all {
       for c in Piece.all {

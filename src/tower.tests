@@ -48,7 +48,10 @@ test "any tower rings any changes in order, and evenly" (weights: Weights, chang
   expect_good_ringing(score_of(weights, changes))
 }
 
-test "it does so with a handstroke gap too" (weights: Weights, changes: [u16; 11]) {
+test "any tower rings any changes in order, and evenly, with a handstroke gap" (
+  weights: Weights,
+  changes: [u16; 11],
+) {
   set_time_limit(120s)
   expect_good_ringing(score_of(weights, changes, has_handstroke_gap: true))
 }

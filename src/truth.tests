@@ -79,7 +79,7 @@ test "every score of up to eight changes on three bells gets the model's verdict
 type Bells = Int where 2 <= it <= 5
 type Changes = List<u16> where it.size <= 12
 
-test "so does a generated one that's rung a few times over" (
+test "a generated touch that's rung a few times over gets the model's verdict" (
   bells: Bells,
   part: Changes,
   times: Bells,

@@ -3,7 +3,7 @@ import ./tables { one }
 import ./tower { Strike }
 import ./voice { Voice }
 
-test "the header, worked by hand" {
+test "the header is the one that was worked out by hand" {
   expect codec.hex(header(3))
     == "52494646"
       + "2a000000"
@@ -24,7 +24,7 @@ test "audio that the format can't hold is refused" {
   expect header(2_147_483_630) fails TooLong {}
 }
 
-test "the batches join up" {
+test "audio that's written in batches is the same as if it were mixed at once" {
   ramp = Voice.of(List.filled_by(2000, i => i16(32767 - i)))
   mixer = Mixer.new([ramp], [Strike { bell: 1, time: batch_size / 48 - 10, speed: one }])
   var whole = List.filled(2 * mixer.sample_count, u8(0)), written = List<u8>()
