@@ -2,18 +2,17 @@
 # Gives the built program, $PROGRAM, audio of about the most that a WAV file holds, which is
 # 44,739,242 ms. It runs in an empty folder.
 set -eu
+. "$(dirname "$0")/helpers.sh"
 
 expect_too_long() {
-  code=0
-  timeout 60 "$PROGRAM" "$@" --audio a.wav --errors e.csv > out 2> err || code=$?
-  [ "$code" = 3 ]
-  grep -q 'too long for a WAV file' err
+  expect_exit 3 timeout 60 "$PROGRAM" "$@" --audio a.wav --errors e.csv
+  expect_text err 'too long for a WAV file'
   [ ! -s out ]
   [ ! -e a.wav ]
 }
 
-# The most rounds on the most bells would take hours to simulate at the slowest pace.
-printf 'weights %s\n1234567890ETABCD\nrepeat 99999\n' "$(seq -s ' ' 4 19)" > longest
+# Nobody waits for the ringing of audio that's far too long.
+longest_score > longest
 expect_too_long longest --gap 60000
 [ ! -e e.csv ]
 

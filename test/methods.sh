@@ -1,6 +1,7 @@
 #!/bin/sh
 # Gives the built program, $PROGRAM, methods of full size. It runs in an empty folder.
 set -eu
+. "$(dirname "$0")/helpers.sh"
 
 weights='weights 1 2 3 4 5 6 7 8 9 10 11 12 13 14 15 16'
 
@@ -22,10 +23,8 @@ ring plain p 3124
 ring plain p
 END
 sed '$d' score > shorter
-code=0
-"$PROGRAM" score --check 2> err || code=$?
-[ "$code" = 1 ]
-grep -q 'line 5: this would take the score past 100,000 rounds' err
+expect_exit 1 "$PROGRAM" score --check
+expect_text err 'line 5: this would take the score past 100,000 rounds'
 { cat shorter; echo 'repeat 31'; } > score
 expect_check 99968 no "no, 2143658709TEBADC is in rounds $(seq -s ' ' 2 480 99969)"
 [ "$(wc -l < rows)" = 100001 ]

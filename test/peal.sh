@@ -71,11 +71,3 @@ expect_good_striking 12 2
 "$PROGRAM" peal --gap 1 --errors errors.csv > summary
 awk -F, '$8 == "" { print; bad = 1 } END { exit bad || NR != 1 + 5041 * 16 }' errors.csv
 if grep stray summary; then exit 1; fi
-
-# Audio that's too long for the format is refused, and leaves no file.
-{ echo 'weights 1 2'; yes 12 | head -n 380; } > slow
-code=0
-"$PROGRAM" slow --gap 60000 --audio long.wav 2> err || code=$?
-[ "$code" = 3 ]
-grep -q 'too long for a WAV file' err
-[ ! -e long.wav ]

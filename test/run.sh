@@ -1,26 +1,18 @@
 #!/bin/sh
 # Tests the output and exit codes of the built program, $PROGRAM. It runs in an empty folder.
 set -eu
-
-# Runs a command, saves what it prints in the files out and err, and checks its exit code.
-expect_exit() {
-  expected_code=$1
-  shift
-  code=0
-  "$@" > out 2> err || code=$?
-  if [ "$code" != "$expected_code" ]; then
-    echo "$*: expected exit code $expected_code, but got $code: $(cat err)"
-    exit 1
-  fi
-}
-
-expect_text() {
-  grep -qF -- "$2" "$1" || { echo "expected '$2' in $1, but got: $(cat "$1")"; exit 1; }
-}
+. "$(dirname "$0")/helpers.sh"
 
 printf '# Three bells\nweights 4 6 9\n123\n213\n' > score
 expect_exit 0 "$PROGRAM" score
 expect_text out '2 rounds on 3 bells'
+
+# The checks below compare with these files, and none of them changes one.
+cp score original
+cp out summary
+expect_exit 0 "$PROGRAM" score --errors wanted.csv
+expect_text wanted.csv 'round,place,bell'
+expect_exit 0 "$PROGRAM" score --audio wanted.wav
 
 # Each of these gives the program the file `score` in another way.
 by_name() { "$PROGRAM" score "$@"; }
@@ -31,7 +23,6 @@ partly_read() { { read -r _; "$PROGRAM" "$@"; } < score; }
 open_for_writing() { "$PROGRAM" "$@" <> score; }
 
 # An output can't replace the score under any name, however the score is given.
-cp score original
 ln -s score link
 ln score hard_link
 for way in by_name by_stream_name by_descriptor redirected partly_read open_for_writing; do
@@ -42,7 +33,7 @@ for way in by_name by_stream_name by_descriptor redirected partly_read open_for_
       cmp score original
     done
 
-    expect_exit 0 "$way" "$option" other
+    expect_exit 0 "$way" "$option" output
   done
 done
 
@@ -50,55 +41,51 @@ done
 cat score | expect_exit 2 timeout 20 "$PROGRAM" --audio /dev/stdin
 
 # Nor can it replace another score, or one that's piped in, or add to one by way of a stream.
-cp score other
+cp score second_score
 for option in --errors --audio; do
-  expect_exit 2 "$PROGRAM" score "$option" other
+  expect_exit 2 "$PROGRAM" score "$option" second_score
   expect_text err 'holds a score'
   for name in score link hard_link; do
     cat score | expect_exit 2 "$PROGRAM" "$option" "$name"
     expect_text err 'holds a score'
   done
 
-  expect_exit 2 sh -c '"$PROGRAM" score "$1" /dev/stdout >> other' sh "$option"
+  expect_exit 2 sh -c '"$PROGRAM" score "$1" /dev/stdout >> second_score' sh "$option"
   expect_text err 'holds a score'
   cmp score original
-  cmp other original
+  cmp second_score original
 done
 
 # It can replace any other file, and doesn't read far into one, even if that's all one line.
-echo 'my weights' > other
-truncate -s 1T new.wav
-expect_exit 0 timeout 20 "$PROGRAM" --errors other --audio new.wav < score
-expect_text other 'round,place,bell'
-
-# Errors that go to standard output are just what a file would have.
-expect_exit 0 "$PROGRAM" score --errors /dev/stdout
-cmp out other
+echo 'my weights' > not_a_score
+truncate -s 1T huge
+expect_exit 0 timeout 20 "$PROGRAM" --errors not_a_score --audio huge < score
+cmp not_a_score wanted.csv
+cmp huge wanted.wav
 
 # Wherever an output goes, it's just what a file of its own would have, and the summary goes to the
 # first standard stream that's free.
-"$PROGRAM" score > summary
 ln -s /dev/stdout to_stdout
 for option in --errors --audio; do
-  "$PROGRAM" score "$option" wanted > /dev/null
+  if [ "$option" = --errors ]; then wanted=wanted.csv; else wanted=wanted.wav; fi
   for name in /dev/stdout /dev/fd/1 to_stdout out; do
     expect_exit 0 "$PROGRAM" score "$option" "$name"
-    cmp out wanted
+    cmp out "$wanted"
     cmp err summary
   done
 
   for name in /dev/stderr /dev/fd/2 err; do
     expect_exit 0 "$PROGRAM" score "$option" "$name"
     cmp out summary
-    cmp err wanted
+    cmp err "$wanted"
   done
 
-  "$PROGRAM" score "$option" /dev/stdout 2> err | cmp - wanted
+  "$PROGRAM" score "$option" /dev/stdout 2> err | cmp - "$wanted"
   cmp err summary
 
   # No stream is free here.
-  "$PROGRAM" score "$option" /dev/stdout 2>&1 | cmp - wanted
-  "$PROGRAM" score "$option" /dev/stderr 2>&1 | cmp - wanted
+  "$PROGRAM" score "$option" /dev/stdout 2>&1 | cmp - "$wanted"
+  "$PROGRAM" score "$option" /dev/stderr 2>&1 | cmp - "$wanted"
 
   # A device keeps nothing that the summary could spoil.
   "$PROGRAM" score "$option" /dev/null > /dev/null 2> err
@@ -106,15 +93,15 @@ for option in --errors --audio; do
 done
 
 expect_exit 0 "$PROGRAM" score --audio /dev/stdout --errors /dev/stderr
-cmp out new.wav
-cmp err other
+cmp out wanted.wav
+cmp err wanted.csv
 
 # Another descriptor still works after it's been tried.
-"$PROGRAM" score --errors /dev/fd/3 3> by_descriptor > /dev/null
-cmp by_descriptor other
+"$PROGRAM" score --errors /dev/fd/3 3> from_descriptor > /dev/null
+cmp from_descriptor wanted.csv
 
 # A bad place is refused before a ringing that would take hours, and nothing is left behind.
-printf 'weights %s\n1234567890ETABCD\nrepeat 99999\n' "$(seq -s ' ' 4 19)" > longest
+longest_score > longest
 mkdir empty
 for name in nofolder/x . empty score/x /proc/x; do
   expect_exit 3 timeout 20 "$PROGRAM" longest --gap 60000 --errors "$name"
@@ -132,8 +119,8 @@ for name in empty/x ./empty/../empty/x "$PWD/empty/x" to_x; do
   [ -z "$(ls -A empty)" ]
 done
 
-echo 321 >> score
-expect_exit 1 "$PROGRAM" score
+{ cat score; echo 321; } > mistaken
+expect_exit 1 "$PROGRAM" mistaken
 expect_text err "line 5: bell 3 can't move"
 
 expect_exit 2 "$PROGRAM" missing
