@@ -29,10 +29,15 @@ pub data Ringing {
 pub fn natural_gap(score: Score) -> Gap {
   claim result >= 180
 
-  max(slowest_ms(score, brisk_stroke).ceil_div(score.weights.size - 1), briskest_gap)
+  max(heaviest_bell_ms(score, brisk_stroke).ceil_div(score.weights.size - 1), briskest_gap)
 }
 
-fn slowest_ms(score: Score, time: Int) -> Int {
+// When the first blow is due. Any bell may ring it, so there has to be time for the heaviest.
+fn first_due(score: Score) -> Int { heaviest_bell_ms(score, start_time) }
+
+// Converts a time in a bell's own unit to milliseconds, rounded up. That unit is longer for a
+// heavier bell, so a time that's enough for the heaviest is enough for them all.
+fn heaviest_bell_ms(score: Score, time: Int) -> Int {
   time.ceil_div(tick_for(score.weights.max() else panic("a tower has bells")))
 }
 
@@ -45,12 +50,19 @@ spec fn beat(score: Score, start: Int, gap: Int, round: Int, place: Int) -> Int 
 
 // When a score's last blow is due.
 pub spec fn last_beat(score: Score, gap: Int) -> Int {
-  beat(score, slowest_ms(score, start_time), gap, score.rounds.size - 1, score.weights.size - 1)
+  beat(score, first_due(score), gap, score.rounds.size - 1, score.weights.size - 1)
 }
 
 // Whether a beat of silence comes before this round. Rounds count from 0, so even ones are at hand.
 spec fn follows_silence(score: Score, round: Int) -> Bool {
   score.has_handstroke_gap and round > 0 and round % 2 == 0
+}
+
+// Returns when the blow in one place of a round is due. Claims check this against `beat`, so the
+// two have to stay separate.
+fn due_time(score: Score, start: Int, gap: Gap, round: Size, place: Size) -> Int {
+  silent_beats = if score.has_handstroke_gap { round / 2 } else { 0 }
+  start + (round * score.weights.size + silent_beats + place) * gap
 }
 
 // Returns when each of a bell's blows is due.
@@ -71,10 +83,7 @@ fn due_times(score: Score, bell: Int, start: Int, gap: Gap) -> List<Int> {
     plain - gap <= result[i] - result[i - 1] <= plain + gap
   }
 
-  List.filled_by(score.rounds.size, i => {
-    silent_beats = if score.has_handstroke_gap { i / 2 } else { 0 }
-    start + (i * score.weights.size + silent_beats + score.place(i, bell)) * gap
-  })
+  List.filled_by(score.rounds.size, i => due_time(score, start, gap, i, score.place(i, bell)))
 }
 
 // Returns when the last blow is due, without ringing anything.
@@ -82,9 +91,7 @@ pub fn last_due(score: Score, gap: Gap) -> Int {
   require not score.rounds.is_empty()
   claim result == last_beat(score, gap)
 
-  last = score.rounds.size - 1
-  bell = score.rounds[last][score.weights.size - 1]
-  due_times(score, bell, slowest_ms(score, start_time), gap)[last]
+  due_time(score, first_due(score), gap, score.rounds.size - 1, score.weights.size - 1)
 }
 
 // One bell, and all that belongs to it.
@@ -99,7 +106,7 @@ spec fn stroke_in(round: Int) -> Stroke {
 
 fn Station.new(score: Score, number: Int, gap: Gap) -> Station {
   bell = Bell.new(score.weights[number - 1])
-  dues = due_times(score, number, slowest_ms(score, start_time), gap)
+  dues = due_times(score, number, first_due(score), gap)
   var shortest = score.weights.size * gap
   for i in 1..dues.size { shortest = min(shortest, dues[i] - dues[i - 1]) }
   ringer = Ringer.new(bell.tick, shortest - settling_time / bell.tick)
@@ -155,7 +162,7 @@ spec fn heard_times(strikes: [Strike], bell: Int) -> [Int] {
 
 pub fn ring(score: Score, gap: Gap) -> Ringing {
   // Each bell has one blow in each round, which is due on the beat of its place.
-  spec start = slowest_ms(score, start_time)
+  spec start = first_due(score)
   claim result.gap == gap and result.blows.size == score.weights.size
   claim every blows in result.blows { blows.size == score.rounds.size }
   claim every i, round in score.rounds {
@@ -233,7 +240,7 @@ spec fn is_in_step(
   stations.size == score.weights.size
     and (every i, station in stations {
       station.number == i + 1
-        and station.dues == due_times(score, i + 1, slowest_ms(score, start_time), gap)
+        and station.dues == due_times(score, i + 1, first_due(score), gap)
         and station.struck_times() == heard_times(strikes, i + 1)
         and (if station.is_finished() { station.ringer.struck_at is none })
     })
