@@ -129,6 +129,4 @@ proof fn line_is_kept(lines: [Str], index: Size) {
   require index < lines.size and has_words(lines[index])
   claim with_words(lines[..index + 1]) == with_words(lines[..index]) + [lines[index]]
   claim with_words(lines) == with_words(lines[..index + 1]) + with_words(lines[index + 1..])
-
-  prove lines == lines[..index + 1] + lines[index + 1..]
 }
