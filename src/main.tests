@@ -284,6 +284,15 @@ test "--check says whether a touch is true, and a false one can still be rung" w
   })
 }
 
+const false_example: Str = embed "../examples/false-touch.txt"
+
+test "--check says of the example of a false touch what README.md shows" with scenarios {
+  with_tool(() => {
+    expect run_command("--check", input: false_example)
+      == checked(120, "yes", "no, 213546 is in rounds 9 69")
+  })
+}
+
 test "--check finds a course of Stedman true, and a score with no changes too" with scenarios {
   with_tool(() => {
     stedman = """
