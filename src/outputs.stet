@@ -83,6 +83,8 @@ fn is_sent_to(output: cli.File?, stream: Path) -> Bool {
 // Refuses a file that's already there, and is two of the score, the errors and the audio.
 fn Outputs.check_existing_files(self, source: RunFile?) {
   (errors, audio) = (named(@errors), named(@audio))
+
+  // The two orders only give different answers if an output can't be looked up.
   pairs = if source is some(:named(_)) {
     [(audio, source), (errors, source), (errors, audio)]
   } else {
